@@ -1,0 +1,91 @@
+// A byte-scanning state table, and what it means to run one.
+
+pub type State = u32
+pub type Action = u32
+
+// What a table does with one byte in one state.
+pub data Step { next: State, action: Action }
+
+// This is action 0 of every table. Its name is empty.
+pub const no_action: Action = 0
+
+// States and actions are positions in the lists of their names. Bytes that are known to behave
+// alike share a class, and `steps` has a row for each state, with a column for each class.
+pub data Table {
+  state_names: List<Text>,
+  action_names: List<Text>,
+  start: State,
+  class_of: [u8; 256],
+  class_count: ClassCount,
+  steps: List<Step>,
+  end_actions: List<Action>,
+}
+  where start < state_names.size <= u32.max_value(),
+    steps.size == state_names.size * class_count,
+    end_actions.size == state_names.size,
+    every byte in 0..256 { class_of[byte] < class_count },
+    every step in steps {
+      step.next < state_names.size and step.action < action_names.size
+    },
+    every action in end_actions { action < action_names.size }
+
+pub type ClassCount = Int where 1 <= it <= 256
+
+pub fn Table.state_count(self) -> Size { @state_names.size }
+
+// Returns the state's step for each class of bytes.
+pub fn Table.row(self, state: State) -> [Step] {
+  first = Int(state) * @class_count
+  @steps[first..first + @class_count]
+}
+
+pub fn Table.step(self, state: State, byte: u8) -> Step {
+  require state < @state_count()
+  claim result.next < @state_count() and result.action < @action_names.size
+
+  @steps[Int(state) * @class_count + @class_of[byte]]
+}
+
+// The meaning of a table, which every claim about behavior rests on: the name of the action for
+// each byte of the input, and then the name of the action at its end.
+pub spec fn Table.actions_from(self, state: State, input: [u8]) -> [Text] {
+  require state < @state_count()
+  decreases input.size
+
+  if input.is_empty() { return [@action_names[@end_actions[state]]] }
+  step = @step(state, input[0])
+  [@action_names[step.action]] + @actions_from(step.next, input[1..])
+}
+
+pub spec fn Table.actions(self, input: [u8]) -> [Text] { @actions_from(@start, input) }
+
+pub spec fn Table.names_of(self, steps: [Step]) -> [Text] {
+  steps.map(step => @action_names.get(step.action) else "")
+}
+
+// Feeds one chunk of an input to the table, and writes down the step that each byte takes. Returns
+// the state that the next chunk starts in.
+pub fn Table.scan(self, from: State, chunk: [u8], edit steps: [Step]) -> State {
+  require from < @state_count(), steps.size == chunk.size
+  claim result < @state_count()
+
+  // Stopping after this chunk and going on from the result gives the actions of the whole input.
+  claim every rest: [u8] {
+    @actions_from(from, chunk + rest) == @names_of(steps) + @actions_from(result, rest)
+  }
+
+  var state = from
+  for at, byte in chunk {
+    invariant state < @state_count()
+    invariant every rest: [u8] {
+      @actions_from(from, chunk + rest)
+        == @names_of(steps[..at]) + @actions_from(state, chunk[at..] + rest)
+    }
+
+    step = @step(state, byte)
+    steps[at] = step
+    state = step.next
+  }
+
+  state
+}
