@@ -1,0 +1,90 @@
+const numbers = """
+  # Finds numbers.
+  set digit = '0'..'9'
+  set hex = digit "abcdef"
+
+  state number  # The start needn't come first.
+    else -> text finish
+    hex 0x5f -> number
+    end finish
+
+  start text
+  state text
+    digit -> number begin
+    else->text
+  """
+
+fn Table.describe(self, state: State, byte: u8) -> Text {
+  step = @step(state, byte)
+  "{@state_names[step.next]}/{@action_names[step.action]}"
+}
+
+test "a table with every part of the notation" {
+  read = parse(numbers)
+  expect read.state_names == ["number", "text"] and read.start == 1
+  expect "5a_g".bytes.map(byte => read.describe(0, byte))
+    == ["number/", "number/", "number/", "text/finish"]
+  expect "5a_g".bytes.map(byte => read.describe(1, byte))
+    == ["number/begin", "text/", "text/", "text/"]
+  expect read.end_actions.map(action => copy read.action_names[action]) == ["finish", ""]
+  expect read.class_count == 3
+}
+
+test "a file from a Windows editor reads the same" {
+  expect parse(concat([byte_order_mark, numbers.replace("\n", "\r\n")])) == parse(numbers)
+}
+
+test "keywords can name states and actions" {
+  read = parse("start end\nstate end\nelse -> end start\nend end")
+  expect read.describe(0, 0) == "end/start" and read.action_names[read.end_actions[0]] == "end"
+}
+
+// Each semicolon stands for a new line.
+fn mistake_in(text: Str) -> Text {
+  _ = parse(text.replace(";", "\n")) catch mistake { return "{mistake.line}: {mistake.message}" }
+  "none"
+}
+
+test "a gap is refused" {
+  expect mistake_in("") == "1: the table has no `start` line"
+  expect mistake_in("start a") == "1: there's no state named a"
+  expect mistake_in("start a;state a;else -> b") == "3: there's no state named b"
+  expect mistake_in("start a;state a;0x00..0xff -> a;else -> b") == "4: there's no state named b"
+  expect mistake_in("start a;state a;0x00..0xfe -> a") == "2: state a has no rule for 0xff"
+  expect mistake_in("start a;state a;state b") == "2: state a has no rule for 0x00..0xff"
+  expect mistake_in("state a;x -> a;set x = 'x'") == "2: no set named x comes before this"
+}
+
+test "a clash is refused" {
+  expect mistake_in("state a;'a'..'f' -> a;'d'..'z' -> a")
+    == "3: the state already has a rule for 'd'..'f'"
+  expect mistake_in("state a;else -> a;else -> a") == "3: the state already has an `else`"
+  expect mistake_in("state a;end x;end y") == "3: the state already has an `end`"
+  expect mistake_in("state a;else -> a;state a") == "3: there's already a state named a"
+  expect mistake_in("start a;start a") == "2: the table already has a `start`"
+  expect mistake_in("set x = 'x';set x = 'y'") == "2: there's already a set named x"
+  expect mistake_in("set end = 'x'") == "1: `end` is a keyword, so it can't name a set"
+}
+
+test "a line that isn't in the notation is refused" {
+  expect mistake_in("else -> a") == "1: expected `start`, `set` or `state`, but found \"else\""
+  expect mistake_in("state 1") == `1: expected a state's name, but found "1"`
+  expect mistake_in("set x 'x'") == "1: expected `=`, but found \"'x'\""
+  expect mistake_in("state a;'a'") == "2: expected `->`, but found the end of the line"
+  expect mistake_in("state a;-> a")
+    == `2: expected a byte, a range, a string or a set's name, but found "->"`
+  expect mistake_in("state a;end -> a") == `2: expected an action's name, but found "->"`
+  expect mistake_in("state a;else -> a x y") == `2: expected the end of the line, but found "y"`
+}
+
+test "damaged text is read or refused, and never panics" (edits: List<(u16, u8?)>) {
+  var text = copy numbers.bytes
+  for (position, new_byte) in edits.first_items(4) {
+    at = Int(position) % text.size
+    if new_byte is some(byte) { text[at] = byte } else { text.truncate(at + 1) }
+  }
+
+  _ = parse(text) catch mistake {
+    expect 1 <= mistake.line <= text.count(byte => byte == '\n') + 1
+  }
+}
