@@ -1,0 +1,75 @@
+// A slow and obvious model of a table, which the tests of the other modules compare with. It's
+// written from the spec, and calls none of the program's code.
+import random { Rng }
+
+// An empty action is no action.
+pub data Move { next: Int, action: Text }
+pub data ModelState { rules: Map<u8, Move>, otherwise: Move, end: Text }
+pub data Model { start: Int, states: List<ModelState> }
+
+// Random tables have rules for only these bytes, so that random inputs often meet them.
+const ruled_bytes: [u8] = [0, '\'', 'a', 0xff]
+
+// These stand for all of the bytes, since any that isn't ruled behaves like 'z'.
+pub const probes: [u8] = [0, '\'', 'a', 'z', 0xff]
+
+pub fn Model.move(self, state: Int, byte: u8) -> Move {
+  @states[state].rules.get(byte) else @states[state].otherwise
+}
+
+// Returns the action for each byte, and then the one at the end.
+pub fn Model.run(self, input: [u8]) -> List<Text> {
+  var actions = List<Text>(), state = @start
+  for byte in input {
+    move = @move(state, byte)
+    actions.push(move.action)
+    state = move.next
+  }
+
+  actions + [@states[state].end]
+}
+
+// Writes the table in the notation.
+pub fn Model.text(self) -> Text {
+  var text = "start q{@start}\n"
+  for number, state in @states {
+    text.add("state q{number}\n")
+    for byte, move in state.rules { text.add("0x{byte.hex(2)} -> q{move.next} {move.action}\n") }
+    text.add("else -> q{state.otherwise.next} {state.otherwise.action}\n")
+    if state.end != "" { text.add("end {state.end}\n") }
+  }
+
+  text
+}
+
+// Actions are rare in some tables, so that it takes a long input to tell their states apart.
+pub fn random_model(edit rng: Rng) -> Model {
+  size = rng.between(1, 12)
+  rarity = rng.between(1, 20)
+  var states = List<ModelState>()
+  for from in 0..size {
+    var rules = Map<u8, Move>()
+    for byte in ruled_bytes {
+      if rng.chance(0.4) { rules[byte] = random_move(edit rng, from, size, rarity) }
+    }
+
+    otherwise = random_move(edit rng, from, size, rarity)
+    states.push(ModelState { rules, otherwise, end: random_action(edit rng, rarity) })
+  }
+
+  Model { start: rng.below(size), states }
+}
+
+// Most moves go to a nearby state, so that some states are far from the start.
+fn random_move(edit rng: Rng, from: Int, size: Int, rarity: Int) -> Move {
+  next = if rng.chance(0.8) { (from + rng.below(2)) % size } else { rng.below(size) }
+  Move { next, action: random_action(edit rng, rarity) }
+}
+
+fn random_action(edit rng: Rng, rarity: Int) -> Text {
+  if rng.below(rarity) > 0 { "" } else if rng.chance(0.5) { "x" } else { "y" }
+}
+
+pub fn random_input(edit rng: Rng) -> List<u8> {
+  List.filled_by(rng.below(30), _ => probes[rng.below(probes.size)])
+}
