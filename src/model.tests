@@ -73,3 +73,63 @@ fn random_action(edit rng: Rng, rarity: Int) -> Text {
 pub fn random_input(edit rng: Rng) -> List<u8> {
   List.filled_by(rng.below(30), _ => probes[rng.below(probes.size)])
 }
+
+// Returns a table that behaves the same, with up to three copies of each state.
+pub fn Model.unrolled(self, edit rng: Rng) -> Model {
+  size = @states.size
+  copies = rng.between(1, 3)
+  var states = List<ModelState>()
+  for number in 0..size * copies {
+    var state = copy @states[number % size]
+    for _, edit move in state.rules { move.next += size * rng.below(copies) }
+    state.otherwise.next += size * rng.below(copies)
+    states.push(state)
+  }
+
+  Model { start: @start + size * rng.below(copies), states }
+}
+
+// Makes one small change, which may or may not matter.
+pub fn Model.tweak(edit self, edit rng: Rng) {
+  size = @states.size
+  edit state = @states[rng.below(size)]
+  byte = ruled_bytes[rng.below(ruled_bytes.size)]
+  match rng.below(4) {
+    0 => state.end = "z"
+    1 => state.otherwise.next = rng.below(size)
+    2 => state.rules[byte] = Move { next: rng.below(size), action: "" }
+    else => state.rules[byte] = Move { next: state.otherwise.next, action: "x" }
+  }
+}
+
+// Returns a table and a rewrite of it, which is equivalent about half of the time.
+pub fn random_rewrite(seed: u32) -> (Model, Model) {
+  var rng = random.new(seed)
+  original = random_model(edit rng)
+  var rewrite = original.unrolled(edit rng)
+  for _ in 0..rng.below(4) { rewrite.tweak(edit rng) }
+  (original.unrolled(edit rng), rewrite)
+}
+
+// Returns the length of the shortest input on which the tables differ. It visits every pair of
+// states that an input can reach, a whole level at a time.
+pub fn shortest_difference(a: Model, b: Model) -> Int? {
+  var level: List<(Int, Int)> = [(a.start, b.start)], length = 0
+  var seen = Set.of(level)
+  while not level.is_empty() {
+    if level.any(((p, q)) => a.states[p].end != b.states[q].end) { return length }
+    var next = List<(Int, Int)>()
+    for (p, q) in level {
+      for byte in probes {
+        if a.move(p, byte).action != b.move(q, byte).action { return length + 1 }
+        pair = (a.move(p, byte).next, b.move(q, byte).next)
+        if seen.add(pair) { next.push(pair) }
+      }
+    }
+
+    level = next
+    length += 1
+  }
+
+  none
+}

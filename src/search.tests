@@ -1,0 +1,50 @@
+import ./model
+import ./notation
+
+// Each semicolon stands for a new line.
+fn difference(left_text: Str, right_text: Str) -> List<u8>? {
+  left = notation.parse(left_text.replace(";", "\n"))
+  right = notation.parse(right_text.replace(";", "\n"))
+  explore(Joint.new(left, right)).difference
+}
+
+const quiet = "start a;state a;else -> a"
+
+test "the empty input can be the difference" { expect difference(quiet, "{quiet};end done") == [] }
+
+test "a difference at the end beats a longer one that's met first" {
+  other = "start a;state a;'a' -> b;'b' -> c;else -> a;state b;else -> a x;state c;else -> a;end x"
+  expect difference(quiet, other) == "b".bytes
+}
+
+test "actions are compared by name, in whatever order they were written" {
+  left = "start a;state a;'1' -> a x;else -> a y"
+  expect difference(left, "start b;state b;else -> b y;'1' -> b x") is none
+  expect difference(left, "start b;state b;else -> b x;'1' -> b y") == "a".bytes
+  expect difference(left, "start b;state b;'1' -> b z;else -> b y") == "1".bytes
+}
+
+test "the same action one byte later is a difference" {
+  late = "start a;state a;else -> b;state b;else -> c x;end x;state c;else -> c"
+  expect difference("start a;state a;else -> b x;state b;else -> b", late) == "a".bytes
+}
+
+test "a difference on any one byte is found" {
+  byte = u8(each(0..256))
+  expect difference(quiet, "{quiet};0x{byte.hex(2)} -> a x") == [byte]
+}
+
+test "the search agrees with one that visits every pair" {
+  var lengths = Set<Int?>()
+  for seed in u32(0)..1500 {
+    (a, b) = model.random_rewrite(seed)
+    found = difference(a.text(), b.text())
+    length = found.map(input => Int(input.size))
+    expect length == model.shortest_difference(a, b)
+    if found is some(input) { expect a.run(input) != b.run(input) }
+    lengths.add(length)
+  }
+
+  // The random tables are varied enough to mean something.
+  expect lengths.has(none) and lengths.has(0) and lengths.has(8)
+}
