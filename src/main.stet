@@ -3,14 +3,22 @@ import cli
 import io
 import system
 import ./notation
+import ./reports
 import ./tables { Table }
 import ./tracing { ChunkSize, Style, Tracer }
+import ./verdicts
 
 // Compares, shrinks and traces byte-scanning state tables.
 data Options { command: Command }
 
 type Command =
+  // prove two tables alike, or show how they differ
+  | compare(before: cli.File, after: cli.File, Compare)
   | trace(source: cli.File, Trace)  // feed a sample through a table
+
+data Compare {
+  out: cli.File?,  // save the input that shows a difference
+}
 
 data Trace {
   sample: cli.FileOrDash?,
@@ -19,11 +27,14 @@ data Trace {
 }
 
 Options is cli.Cli { command as "COMMAND" }
+Compare is cli.Cli { out as "-o --out" }
 Trace is cli.Cli { sample as "SAMPLE" }
 
 // Something that stops a command, with the message for the user.
 type Trouble { message: Text }
 
+// These are the codes that diff uses.
+const exit_different: u8 = 1
 const exit_trouble: u8 = 2
 
 fn main() -> u8 {
@@ -41,7 +52,25 @@ fn main() -> u8 {
 // Returns the exit code.
 fn run(command: Command) -> u8 {
   match command {
+    :compare(before, after, options) => run_compare(before, after, options)
     :trace(source, options) => run_trace(source, options)
+  }
+}
+
+fn run_compare(left_file: cli.File, right_file: cli.File, options: Compare) -> u8 {
+  left = load(left_file)
+  right = load(right_file)
+  if options.out is some(out) { refuse_to_overwrite(out, [left_file, right_file]) }
+  match verdicts.compare(left, right) {
+    :equivalent => {
+      Console.print(reports.equivalent)
+      0
+    }
+    :different(input) => {
+      if options.out is some(out) { io.save_or_print(out.path(), add => add(input)) }
+      Console.print(reports.difference(input, left_file.text(), left, right_file.text(), right))
+      exit_different
+    }
   }
 }
 
@@ -69,5 +98,11 @@ fn load(file: cli.File) -> Table {
   contents = io.reader(file.path()).read_all()
   notation.parse(contents) catch mistake {
     fail Trouble { message: "{file.text()}:{mistake.line}: {mistake.message}" }
+  }
+}
+
+fn refuse_to_overwrite(out: cli.File, inputs: [cli.File]) {
+  if inputs.any(input => io.is_same_file(out.path(), input.path())) {
+    fail Trouble { message: "{out.text()}: --out would overwrite a table that's being read" }
   }
 }

@@ -1,11 +1,19 @@
 // These tests run the real main on a simulated machine.
-import server/scenarios { CommandResult, run_command, start_command }
+import server/scenarios { CommandResult, read_file, run_command, start_command, write_file }
 
 const numbers: Str = embed "../examples/numbers.table"
+const tuned: Str = embed "../examples/tuned.table"
+const overtuned: Str = embed "../examples/overtuned.table"
 
 // Runs a test's commands on a machine that starts with these files.
 fn with_tool(scene: fn()) {
-  files = [("numbers", numbers), ("gap", "start a\nstate a\n'a' -> a\n"), ("sample", "-1 2.")]
+  files = [
+    ("numbers", numbers),
+    ("tuned", tuned),
+    ("overtuned", overtuned),
+    ("gap", "start a\nstate a\n'a' -> a\n"),
+    ("sample", "-1 2."),
+  ]
   scenarios.run(main, autostart: false, files: files.map(x => (x.0, x.1.bytes)), scene)
 }
 
@@ -15,6 +23,46 @@ fn prints(exit_code: Int, lines: [Str]) -> CommandResult {
 
 fn refuses(message: Str) -> CommandResult {
   CommandResult { exit_code: 2, stderr: "scantab: {message}\n" }
+}
+
+test "compare exits with 0 for equivalent tables, and saves nothing" with scenarios {
+  with_tool(() => {
+    expect run_command("compare numbers tuned --out shown")
+      == prints(0, ["equivalent: the actions match on every input, including at its end"])
+    expect read_file("shown") is none
+  })
+}
+
+test "compare exits with 1 for a difference, and can save its input" with scenarios {
+  with_tool(() => {
+    expect run_command("compare numbers overtuned --out shown") == prints(1, [
+      `different: a shortest input that shows it is "0e++" (4 bytes)`,
+      "on its last byte, '+':",
+      "  numbers: state e_sign gives error",
+      "  overtuned: state e gives no action",
+    ])
+    expect read_file("shown") == "0e++"
+  })
+}
+
+test "compare says when the difference is at the end" with scenarios {
+  with_tool(() => {
+    write_file("lax", numbers.replace("end emit_integer", ""))
+    expect run_command("compare lax numbers") == prints(1, [
+      `different: a shortest input that shows it is "0" (1 byte)`,
+      "at its end:",
+      "  lax: state zero gives no action",
+      "  numbers: state zero gives emit_integer",
+    ])
+  })
+}
+
+test "compare doesn't overwrite a table" with scenarios {
+  with_tool(() => {
+    expect run_command("compare numbers overtuned -o ./numbers")
+      == refuses("./numbers: --out would overwrite a table that's being read")
+    expect read_file("numbers") == numbers
+  })
 }
 
 test "trace feeds a file through in chunks" with scenarios {

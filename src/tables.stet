@@ -89,3 +89,13 @@ pub fn Table.scan(self, from: State, chunk: [u8], edit steps: [Step]) -> State {
 
   state
 }
+
+// Runs a whole input, and returns the name of each action, including the one at the end.
+pub fn Table.run(self, input: [u8]) -> List<Text> {
+  claim result == @actions(input)
+
+  var steps = List.filled(input.size, Step { next: 0, action: no_action })
+  last = @scan(@start, input, edit steps)
+  prove @actions_from(@start, input + []) == @names_of(steps) + @actions_from(last, [])
+  steps.map(step => copy @action_names[step.action]) + [@action_names[@end_actions[last]]]
+}

@@ -36,3 +36,5 @@ test "a scan can stop anywhere and go on" (cut: u8) {
   expect quotes().scan(middle, input[at..], edit parts[at..]) == last
   expect parts == whole
 }
+
+expect quotes().run(`a"`) == ["", "open", "unclosed"]

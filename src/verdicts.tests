@@ -1,0 +1,37 @@
+import ./model { Model }
+import ./notation
+
+// Tries every input of this many more bytes.
+fn any_differs(a: Model, b: Model, prefix: List<u8>, more: Int) -> Bool {
+  if more == 0 { return a.run(prefix) != b.run(prefix) }
+  model.probes.any(byte => any_differs(a, b, prefix + [byte], more - 1))
+}
+
+test "a verdict agrees with trying every short input" (seed: u32) {
+  (a, b) = model.random_rewrite(seed)
+  left = notation.parse(a.text())
+  right = notation.parse(b.text())
+  verdict = compare(left, right)
+  expect compare(right, left) == verdict
+  if verdict is :different(input) { expect a.run(input) != b.run(input) }
+  for length in 0..4 {
+    expect any_differs(a, b, [], length) == (verdict is :different(input) and input.size <= length)
+    if verdict is :different(input) and input.size == length { break }
+  }
+}
+
+// Counts bytes in a ring of states, and gives `action` at the end of an input that stops in the
+// last.
+fn ring(size: Int, action: Str) -> Table {
+  var text = "start s0\n"
+  for state in 0..size { text.add("state s{state}\nelse -> s{(state + 1) % size}\n") }
+  notation.parse("{text}{action}")
+}
+
+test "a difference can take a long input" {
+  expect compare(ring(1000, "end last"), ring(7, "")) == :different("a".repeat(999).into_bytes())
+}
+
+test "rings that reach a hundred million pairs of states are compared without visiting them" {
+  expect compare(ring(10_007, ""), ring(10_009, "")) == :equivalent
+}
