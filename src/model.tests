@@ -133,3 +133,8 @@ pub fn shortest_difference(a: Model, b: Model) -> Int? {
 
   none
 }
+
+// Whether no input tells two states of the table apart.
+pub fn Model.are_alike(self, a: Int, b: Int) -> Bool {
+  shortest_difference(Model { ..self, start: a }, Model { ..self, start: b }) is none
+}

@@ -1,0 +1,22 @@
+import ./model
+import ./notation
+
+test "states share a block exactly if no input tells them apart" (seed: u32) {
+  (_, plain) = model.random_rewrite(seed)
+  blocks = find_blocks(notation.parse(plain.text()))
+  for a in 0..blocks.size {
+    for b in 0..a { expect (blocks[a] == blocks[b]) == plain.are_alike(a, b) }
+  }
+}
+
+test "a long ring is split all the way around" {
+  var text = "start s0\n"
+  for state in 0..3000 {
+    text.add("state s{state}\nelse -> s{(state + 1) % 3000}\n")
+    if state % 1000 == 0 { text.add("end mark\n") }
+  }
+
+  blocks = find_blocks(notation.parse(text))
+  expect Set.of(blocks).size == 1000
+  expect blocks[..2000] == blocks[1000..]
+}
