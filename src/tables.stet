@@ -11,6 +11,9 @@ pub const no_action: Action = 0
 
 // States and actions are positions in the lists of their names. Bytes that are known to behave
 // alike share a class, and `steps` has a row for each state, with a column for each class.
+//
+// Whatever makes a table also sees to it that no name is listed twice, and that each class has a
+// byte and is numbered in the order of its lowest one.
 pub data Table {
   state_names: List<Text>,
   action_names: List<Text>,
