@@ -18,6 +18,8 @@ pub fn ByteSet.has(self, byte: u8) -> Bool { (@words[byte / 64] >> (byte % 64)) 
 
 pub fn ByteSet.is_empty(self) -> Bool { @words == [0; 4] }
 
+pub fn ByteSet.count(self) -> Int { @words.sum(word => word.count_ones()) }
+
 pub fn ByteSet.union(self, other: ByteSet) -> ByteSet {
   var set = self
   for i in 0..4 { set.words[i] |= other.words[i] }

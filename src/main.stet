@@ -3,6 +3,7 @@ import cli
 import io
 import system
 import ./notation
+import ./outputs
 import ./reports
 import ./tables { Table }
 import ./tracing { ChunkSize, Style, Tracer }
@@ -14,6 +15,7 @@ data Options { command: Command }
 type Command =
   // prove two tables alike, or show how they differ
   | compare(before: cli.File, after: cli.File, Compare)
+  | shrink(source: cli.File)        // print the smallest table that behaves the same
   | trace(source: cli.File, Trace)  // feed a sample through a table
 
 data Compare {
@@ -53,6 +55,7 @@ fn main() -> u8 {
 fn run(command: Command) -> u8 {
   match command {
     :compare(before, after, options) => run_compare(before, after, options)
+    :shrink(source) => run_shrink(source)
     :trace(source, options) => run_trace(source, options)
   }
 }
@@ -72,6 +75,12 @@ fn run_compare(left_file: cli.File, right_file: cli.File, options: Compare) -> u
       exit_different
     }
   }
+}
+
+fn run_shrink(file: cli.File) -> u8 {
+  text = outputs.shrunk_text(load(file))
+  io.with_stdout(add => add(text))
+  0
 }
 
 fn run_trace(file: cli.File, options: Trace) -> u8 {

@@ -65,6 +65,17 @@ test "compare doesn't overwrite a table" with scenarios {
   })
 }
 
+test "shrink prints a table that compare accepts" with scenarios {
+  with_tool(() => {
+    shrunk = run_command("shrink tuned")
+    expect shrunk.exit_code == 0 and shrunk.stdout.count("\nstate ") == 10
+    expect shrunk.stdout.contains("# No input reaches hex.")
+    expect shrunk.stdout.contains("state one_digit  # Also stands for two_digits integer.")
+    write_file("shrunk", shrunk.stdout)
+    expect run_command("compare numbers shrunk").exit_code == 0
+  })
+}
+
 test "trace feeds a file through in chunks" with scenarios {
   with_tool(() => {
     expect run_command("trace numbers sample --chunk 3") == prints(0, [
