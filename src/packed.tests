@@ -1,0 +1,93 @@
+import ./model
+import ./notation
+import ./shrinking
+
+fn smallest(text: Str) -> Table {
+  shrinking.shrink(notation.parse(text.replace(";", "\n"))).smallest
+}
+
+fn with_checksum(bytes: [u8]) -> List<u8> { concat([bytes, crc.crc32(0, bytes).le_bytes()]) }
+
+// Three states, classes and actions, so that each has a number that fits its bits and doesn't
+// exist.
+const small =
+  "start a;state a;0x01 -> b x;0x02 -> c;else -> a;state b;else -> c;end y;state c;else -> c"
+
+// The bytes of `small`, without the checksum.
+fn small_bytes() -> List<u8> {
+  header: [u8] = [0x89, 'S', 'T', 1, 3, 0, 0, 0, 3, 0, 0, 0, 2]
+  classes = concat([[0b00_10_01_00], [u8(0); 63]])
+
+  // In pairs of bits: a has 0 0, 1 1, 2 0 and 0, b has 2 0, 2 0, 2 0 and 2, and c has 2 0, 2 0, 2 0
+  // and 0.
+  rows: [u8] = [0b01_01_00_00, 0b10_00_00_10, 0b10_00_10_00, 0b00_10_10_00, 0b00_10_00_10, 0]
+  concat([header, classes, rows, ['x', 0, 'y', 0]])
+}
+
+test "the format, worked by hand" {
+  expect encode(smallest(small)) == with_checksum(small_bytes())
+}
+
+fn expect_round_trip(source: Table) {
+  read_back = decode(encode(source))
+  expect read_back == Table { ..source, state_names: read_back.state_names }
+}
+
+test "decoding undoes encoding" (seed: u32) {
+  (_, plain) = model.random_rewrite(seed)
+  expect_round_trip(smallest(plain.text()))
+}
+
+test "counts on each side of a power of two, up to a class for every byte" {
+  count = each(1, 2, 3, 4, 5, 255, 256, 257)
+  var text = "start s0"
+  for i in 0..count {
+    text.add(";state s{i};0x{(i % 256).hex(2)} -> s0 a{i};else -> s{(i + 1) % count}")
+  }
+
+  source = smallest(text)
+  expect source.state_count() == count and source.class_count == min(count + 1, 256)
+  expect_round_trip(source)
+}
+
+test "a table that does nothing is only a header and a checksum" {
+  source = smallest("start a;state a;else -> a")
+  expect encode(source).size == 17
+  expect_round_trip(source)
+}
+
+test "a file that's cut short or has a flipped bit is refused" {
+  bytes = encode(smallest(small))
+  for size in 0..bytes.size { expect decode(bytes[..size]) fails _ }
+  for bit in 0..bytes.size * 8 {
+    var damaged = copy bytes
+    damaged[bit / 8] ^= u8(1) << (bit % 8)
+    expect decode(damaged) fails _
+  }
+}
+
+// Changes a byte of `small`, and mends the checksum as a forger would.
+fn forged(at: Int, byte: u8) -> List<u8> {
+  var bytes = small_bytes()
+  bytes[at] = byte
+  with_checksum(bytes)
+}
+
+test "a forged file is refused with the reason" {
+  expect decode(forged(1, 'P')) fails :not_packed
+  expect decode(forged(3, 2)) fails :unknown_version
+  expect decode(forged(each(4, 8), 0)) fails :out_of_range
+  expect decode(forged(7, 0xff)) fails :too_short
+  expect decode(forged(13, each(0b00_01_10_00, 0b00_00_01_00, 0b11_10_01_00))) fails :bad_classes
+  expect decode(forged(77, each(0b0011, 0b1100))) fails :out_of_range
+  expect decode(forged(82, 0b100)) fails :bad_padding
+  expect decode(forged(83, each('y', '1', 0x1b, 0))) fails :bad_names
+  expect decode(forged(each(84, 86), 'z')) fails :bad_names
+}
+
+test "a forged file that's accepted is just what its table packs to" (edits: List<(u8, u8)>) {
+  var bytes = small_bytes()
+  for (position, byte) in edits.first_items(3) { bytes[Int(position) % bytes.size] = byte }
+  accepted = decode(with_checksum(bytes)) catch _ { return }
+  expect encode(accepted) == with_checksum(bytes)
+}
