@@ -4,7 +4,9 @@ import io
 import system
 import ./notation
 import ./outputs
+import ./packed
 import ./reports
+import ./shrinking
 import ./tables { Table }
 import ./tracing { ChunkSize, Style, Tracer }
 import ./verdicts
@@ -16,10 +18,15 @@ type Command =
   // prove two tables alike, or show how they differ
   | compare(before: cli.File, after: cli.File, Compare)
   | shrink(source: cli.File)        // print the smallest table that behaves the same
+  | pack(source: cli.File, Pack)    // save that smallest table in a compact binary form
   | trace(source: cli.File, Trace)  // feed a sample through a table
 
 data Compare {
   out: cli.File?,  // save the input that shows a difference
+}
+
+data Pack {
+  out: cli.File,  // where to save it
 }
 
 data Trace {
@@ -30,6 +37,7 @@ data Trace {
 
 Options is cli.Cli { command as "COMMAND" }
 Compare is cli.Cli { out as "-o --out" }
+Pack is cli.Cli { out as "-o --out" }
 Trace is cli.Cli { sample as "SAMPLE" }
 
 // Something that stops a command, with the message for the user.
@@ -56,6 +64,7 @@ fn run(command: Command) -> u8 {
   match command {
     :compare(before, after, options) => run_compare(before, after, options)
     :shrink(source) => run_shrink(source)
+    :pack(source, options) => run_pack(source, options)
     :trace(source, options) => run_trace(source, options)
   }
 }
@@ -83,6 +92,18 @@ fn run_shrink(file: cli.File) -> u8 {
   0
 }
 
+fn run_pack(file: cli.File, options: Pack) -> u8 {
+  source = load(file)
+  refuse_to_overwrite(options.out, [file])
+  shrunk = shrinking.shrink(source)
+  bytes = outputs.packed_bytes(source, shrunk)
+  io.save_or_print(options.out.path(), add => add(bytes))
+
+  // This goes to standard error, since the table itself may be going to standard output.
+  io.print_error(reports.packing(shrunk, bytes.size))
+  0
+}
+
 fn run_trace(file: cli.File, options: Trace) -> u8 {
   source = load(file)
   style = Style { actions_only: options.actions, chunk_size: options.chunk }
@@ -102,9 +123,15 @@ fn run_trace(file: cli.File, options: Trace) -> u8 {
   0
 }
 
-// The file may be a pipe, as in `<(git show main:json.table)`.
+// Reads a table in either form. The file may be a pipe, as in `<(git show main:json.table)`.
 fn load(file: cli.File) -> Table {
   contents = io.reader(file.path()).read_all()
+  if packed.looks_packed(contents) {
+    return packed.decode(contents) catch damage {
+      fail Trouble { message: "{file.text()}: can't read this packed table: {damage.message}" }
+    }
+  }
+
   notation.parse(contents) catch mistake {
     fail Trouble { message: "{file.text()}:{mistake.line}: {mistake.message}" }
   }

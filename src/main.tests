@@ -1,5 +1,8 @@
 // These tests run the real main on a simulated machine.
-import server/scenarios { CommandResult, read_file, run_command, start_command, write_file }
+import server/scenarios {
+  CommandResult, check_all_or_nothing, read_file, read_file_bytes, run_command, start_command,
+  write_file,
+}
 
 const numbers: Str = embed "../examples/numbers.table"
 const tuned: Str = embed "../examples/tuned.table"
@@ -57,9 +60,9 @@ test "compare says when the difference is at the end" with scenarios {
   })
 }
 
-test "compare doesn't overwrite a table" with scenarios {
+test "no command overwrites a table that it reads" with scenarios {
   with_tool(() => {
-    expect run_command("compare numbers overtuned -o ./numbers")
+    expect run_command(each("compare numbers overtuned -o ./numbers", "pack numbers -o ./numbers"))
       == refuses("./numbers: --out would overwrite a table that's being read")
     expect read_file("numbers") == numbers
   })
@@ -73,6 +76,45 @@ test "shrink prints a table that compare accepts" with scenarios {
     expect shrunk.stdout.contains("state one_digit  # Also stands for two_digits integer.")
     write_file("shrunk", shrunk.stdout)
     expect run_command("compare numbers shrunk").exit_code == 0
+  })
+}
+
+test "pack saves a table that the other commands read" with scenarios {
+  with_tool(() => {
+    expect run_command("pack tuned --out packed") == CommandResult {
+      stderr: "packed 13 states into 10 (2 merged, 1 unreachable) and 8 byte classes, in 223 bytes\n",
+    }
+
+    expect run_command("compare packed numbers").exit_code == 0
+    expect run_command("compare packed overtuned").exit_code == 1
+    expect run_command("shrink packed").stdout.starts_with("start s0\n")
+    expect run_command("trace packed sample --actions")
+      == run_command("trace tuned sample --actions")
+  })
+}
+
+test "equivalent tables pack to the same bytes" with scenarios {
+  with_tool(() => {
+    expect run_command("pack numbers -o a").exit_code == 0
+    expect run_command("pack tuned -o b").exit_code == 0
+    expect read_file_bytes("a") == read_file_bytes("b")
+  })
+}
+
+test "a damaged packed table gets no verdict" with scenarios {
+  with_tool(() => {
+    expect run_command("pack numbers -o packed").exit_code == 0
+    bytes = read_file_bytes("packed") else panic("it was just saved")
+    write_file("packed", bytes[..100])
+    expect run_command("compare numbers packed")
+      == refuses("packed: can't read this packed table: its checksum doesn't match")
+  })
+}
+
+test "whatever fails, a packed file is the old one or the new one" with scenarios {
+  with_tool(() => {
+    expect run_command("pack overtuned -o packed").exit_code == 0
+    check_all_or_nothing("pack numbers -o packed", reads: ["shrink packed"])
   })
 }
 

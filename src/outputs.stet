@@ -2,7 +2,8 @@
 // compared with its source first, so a bug in shrinking or writing can't let a wrong one out.
 import ./listing
 import ./notation
-import ./shrinking
+import ./packed
+import ./shrinking { Shrunk }
 import ./tables { Table }
 import ./verdicts
 
@@ -18,6 +19,16 @@ pub fn shrunk_text(source: Table) -> Text {
   read_back = notation.parse(text) catch e { panic("the shrunk table can't be read: {e.message}") }
   insist_on_faithful(source, read_back)
   text
+}
+
+// Returns the packed form of `shrunk`, which is what the source shrinks to.
+pub fn packed_bytes(source: Table, shrunk: Shrunk) -> List<u8> {
+  claim is_faithful(source, packed.decode(result))
+
+  bytes = packed.encode(shrunk.smallest)
+  read_back = packed.decode(bytes) catch e { panic("the packed table can't be read: {e.message}") }
+  insist_on_faithful(source, read_back)
+  bytes
 }
 
 fn insist_on_faithful(source: Table, smaller: Table) {

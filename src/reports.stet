@@ -1,5 +1,6 @@
 // The words that a reviewer reads.
 import printf
+import ./shrinking { Shrunk }
 import ./spelling
 import ./tables { Table }
 
@@ -41,4 +42,15 @@ fn reaction(source: Table, input: [u8], at: Int) -> Reaction {
 fn side(file_name: Str, given: Reaction) -> Text {
   action = if given.action.is_empty() { "no action" } else { given.action[..] }
   "  {printf.replace_control_chars(file_name)}: state {given.state} gives {action}"
+}
+
+// Says how much packing saved.
+pub fn packing(shrunk: Shrunk, packed_size: Size) -> Text {
+  before = shrunk.homes.size
+  after = shrunk.smallest.state_count()
+  unreachable = shrunk.homes.count(home => home is none)
+  states = "{before.with_noun("state", "states")} into {after}"
+  savings = "{before - unreachable - after} merged, {unreachable} unreachable"
+  classes = shrunk.smallest.class_count.with_noun("byte class", "byte classes")
+  "packed {states} ({savings}) and {classes}, in {packed_size} bytes"
 }
