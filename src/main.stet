@@ -75,20 +75,19 @@ fn run_compare(left_file: cli.File, right_file: cli.File, options: Compare) -> u
   if options.out is some(out) { refuse_to_overwrite(out, [left_file, right_file]) }
   match verdicts.compare(left, right) {
     :equivalent => {
-      Console.print(reports.equivalent)
+      print(reports.equivalent)
       0
     }
     :different(input) => {
       if options.out is some(out) { io.save_or_print(out.path(), add => add(input)) }
-      Console.print(reports.difference(input, left_file.text(), left, right_file.text(), right))
+      print(reports.difference(input, left_file.text(), left, right_file.text(), right))
       exit_different
     }
   }
 }
 
 fn run_shrink(file: cli.File) -> u8 {
-  text = outputs.shrunk_text(load(file))
-  io.with_stdout(add => add(text))
+  print(outputs.shrunk_text(load(file)))
   0
 }
 
@@ -136,6 +135,9 @@ fn load(file: cli.File) -> Table {
     fail Trouble { message: "{file.text()}:{mistake.line}: {mistake.message}" }
   }
 }
+
+// Fails if the text can't be written, so that a lost verdict is never taken for one.
+fn print(text: Str) { io.with_stdout(add => add(text)) }
 
 fn refuse_to_overwrite(out: cli.File, inputs: [cli.File]) {
   if inputs.any(input => io.is_same_file(out.path(), input.path())) {

@@ -4,7 +4,7 @@ import ./shrinking { Shrunk }
 import ./spelling
 import ./tables { Table }
 
-pub const equivalent = "equivalent: the actions match on every input, including at its end"
+pub const equivalent = "equivalent: the actions match on every input, including at its end\n"
 
 // An action that a table gave, and the state that it was in.
 type Reaction { state: Text, action: Text }
@@ -23,7 +23,7 @@ pub fn difference(input: [u8], left_name: Str, left: Table, right_name: Str, rig
     text.add("at its end:\n")
   }
 
-  "{text}{side(left_name, reaction(left, input, at))}\n{side(right_name, reaction(right, input, at))}"
+  "{text}{side(left_name, reaction(left, input, at))}{side(right_name, reaction(right, input, at))}"
 }
 
 // Returns what the table does with the byte at this offset, or at the end if there's none.
@@ -41,7 +41,7 @@ fn reaction(source: Table, input: [u8], at: Int) -> Reaction {
 
 fn side(file_name: Str, given: Reaction) -> Text {
   action = if given.action.is_empty() { "no action" } else { given.action[..] }
-  "  {printf.replace_control_chars(file_name)}: state {given.state} gives {action}"
+  "  {printf.replace_control_chars(file_name)}: state {given.state} gives {action}\n"
 }
 
 // Says how much packing saved.

@@ -38,6 +38,20 @@ expect_text out '3 end inside unclosed'
 cat quotes | expect_exit 0 "$PROGRAM" trace /dev/stdin sample
 expect_text out '3 end inside unclosed'
 
+# The input that shows a difference can be saved, and traced through either form of a table.
+grep -v 'end unclosed' quotes > lax
+expect_exit 1 "$PROGRAM" compare quotes lax --out shown
+expect_exit 0 "$PROGRAM" pack quotes --out packed
+expect_exit 0 "$PROGRAM" compare quotes packed
+expect_exit 0 "$PROGRAM" trace packed shown --actions
+expect_text out '1 end unclosed'
+
+# A verdict that can't be written is trouble, whichever verdict it was.
+if [ -w /dev/full ]; then
+  expect_exit 2 sh -c '"$PROGRAM" compare quotes packed > /dev/full'
+  expect_exit 2 sh -c '"$PROGRAM" compare quotes lax > /dev/full'
+fi
+
 expect_exit 2 "$PROGRAM" trace missing sample
 expect_text err 'no such file or folder'
 
