@@ -49,8 +49,9 @@ pub fn packing(shrunk: Shrunk, packed_size: Size) -> Text {
   before = shrunk.homes.size
   after = shrunk.smallest.state_count()
   unreachable = shrunk.homes.count(home => home is none)
-  states = "{before.with_noun("state", "states")} into {after}"
-  savings = "{before - unreachable - after} merged, {unreachable} unreachable"
+  states = "{before.with_noun("state", "states")} into {after.with_commas()}"
+  merged = before - unreachable - after
+  savings = "{merged.with_commas()} merged, {unreachable.with_commas()} unreachable"
   classes = shrunk.smallest.class_count.with_noun("byte class", "byte classes")
-  "packed {states} ({savings}) and {classes}, in {packed_size} bytes"
+  "packed {states} ({savings}) and {classes}, in {packed_size.with_commas()} bytes"
 }

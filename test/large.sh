@@ -1,0 +1,59 @@
+#!/bin/sh
+# Runs the built program, $PROGRAM, on inputs so large that a quadratic step would never finish.
+set -e
+set -u
+
+expect_same() {
+  [ "$1" = "$2" ] || { echo "expected '$2', but got '$1'"; exit 1; }
+}
+
+# ring SIZE PERIOD: counts bytes in a ring of states. Every PERIOD-th has an action at the end.
+ring() {
+  awk -v size="$1" -v period="$2" 'BEGIN {
+    print "start s0"
+    for (i = 0; i < size; i++) {
+      printf "state s%d\nelse -> s%d\n", i, (i + 1) % size
+      if (period > 0 && i % period == period - 1) print "end mark"
+    }
+  }'
+}
+
+# wide SIZE COPIES: a rule for each byte in each state, with that many copies of every state.
+wide() {
+  awk -v size="$1" -v copies="$2" 'BEGIN {
+    print "start s0"
+    for (i = 0; i < size * copies; i++) {
+      printf "state s%d\nend e%d\n", i, i % size
+      for (b = 0; b < 256; b++) printf "0x%02x -> s%d\n", b, (i * 7 + b * 13) % (size * copies)
+    }
+  }'
+}
+
+# These two reach half a trillion pairs of states, and are equivalent.
+ring 1000000 0 > million
+ring 499979 0 > prime
+"$PROGRAM" compare million prime > out
+
+# It takes half a million bytes to tell this one from them, and as many splits to shrink it.
+ring 1000000 500000 > marked
+code=0
+"$PROGRAM" compare marked prime --out shown > out || code=$?
+expect_same "$code" 1
+expect_same "$("$PROGRAM" trace marked shown --actions)" "499999 end mark"
+"$PROGRAM" pack marked --out packed 2> summary
+expect_same "$(cat summary)" "packed 1,000,000 states into 500,000 (500,000 merged, 0 unreachable) \
+and 1 byte class, in 1,312,522 bytes"
+
+wide 2003 1 > narrow
+wide 2003 3 > tripled
+"$PROGRAM" compare narrow tripled > out
+"$PROGRAM" shrink tripled > shrunk
+expect_same "$(grep -c '^state' shrunk)" 2003
+"$PROGRAM" pack narrow --out a 2> summary
+"$PROGRAM" pack shrunk --out b 2> summary
+cmp a b
+
+# A sample streams through a pipe, whose reads don't line up with the chunks.
+head -c 99999999 /dev/zero | "$PROGRAM" trace packed --actions --chunk 1000003 > out
+expect_same "$(grep -c '^# chunk' out)" 100
+expect_same "$(tail -n 1 out)" "99999999 end mark"
