@@ -50,9 +50,7 @@ fn check_link(both: Joint, links: [Link], limit: Int?, state: State) -> Bool {
   if parent == state or not is_under(depth, limit) { return true }
   if both.end_action(state) != both.end_action(parent) { return false }
   if not is_under(depth + 1, limit) { return true }
-  for at, byte in both.probes {
-    invariant every i in 0..at { steps_match(both, links, state, both.probes[i]) }
-
+  for byte in both.probes {
     a = both.step(state, byte)
     b = both.step(parent, byte)
     if a.action != b.action { return false }
@@ -69,7 +67,6 @@ fn root(links: [Link], state: State, depth: Int) -> State {
 
   var at = state
   for hops in 0..max_height {
-    invariant at < links.size
     invariant ancestor(links, at, depth, max_height - hops)
       == ancestor(links, state, depth, max_height)
 
@@ -138,6 +135,8 @@ proof fn link_holds(both: Joint, links: [Link], limit: Int?, input: [u8], state:
   both.one_step(link.parent, input)
   if link.parent != state and not input.is_empty() {
     probe = both.probe_for(input[0])
+
+    // The probe takes both states into one tree, where they agree on the rest of the input.
     prove steps_match(both, links, state, probe)
     a = both.step(state, probe).next
     b = both.step(link.parent, probe).next

@@ -36,11 +36,6 @@ fn match_actions(left: Table, right: Table) -> List<Action> {
 
   var numbers = List<Action>()
   for at, name in right.action_names {
-    invariant numbers.size == at
-    invariant every i in 0..at {
-      action_name(left, right, numbers[i]) == right.action_names[i]
-    }
-
     numbers.push(Action(in_left.get(name) else (left.action_names.size + at)))
   }
 

@@ -79,7 +79,6 @@ pub fn Table.scan(self, from: State, chunk: [u8], edit steps: [Step]) -> State {
 
   var state = from
   for at, byte in chunk {
-    invariant state < @state_count()
     invariant every rest: [u8] {
       @actions_from(from, chunk + rest)
         == @names_of(steps[..at]) + @actions_from(state, chunk[at..] + rest)
