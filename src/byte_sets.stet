@@ -1,5 +1,4 @@
 // Sets of bytes, and the classes of bytes that they can't tell apart.
-import arrays
 import ./tables { ClassCount }
 
 pub type ByteSet { words: [u64; 4] }
@@ -32,7 +31,11 @@ pub fn ByteSet.intersection(self, other: ByteSet) -> ByteSet {
   set
 }
 
-pub fn ByteSet.complement(self) -> ByteSet { ByteSet { words: arrays.map(@words, word => ~word) } }
+pub fn ByteSet.complement(self) -> ByteSet {
+  var set = self
+  for edit word in set.words { word = ~word }
+  set
+}
 
 // Visits the bytes in ascending order.
 pub fn ByteSet.each(self, visit: fn(u8)) {
