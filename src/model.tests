@@ -70,6 +70,38 @@ fn random_action(edit rng: Rng, rarity: Int) -> Text {
   if rng.below(rarity) > 0 { "" } else if rng.chance(0.5) { "x" } else { "y" }
 }
 
+// Names that a careless reader would mix up with each other, or with keywords.
+const awkward_actions: List<Text> = ["", "x", "X", "x1", "_", "end", "else", "ending"]
+
+// Returns a table of up to eight states, with rules for any bytes at all. `probes` don't stand for
+// its bytes.
+pub fn wide_model(edit rng: Rng) -> Model {
+  size = rng.between(1, 8)
+  var states = List<ModelState>()
+  for _ in 0..size {
+    var rules = Map<u8, Move>()
+    for _ in 0..rng.below(7) {
+      low = if rng.chance(0.5) { rng.below(128) } else { rng.below(256) }
+      count = if rng.chance(0.5) { 1 } else { rng.between(2, 70) }
+      move = wide_move(edit rng, size)
+      for byte in low..min(low + count, 256) { rules[u8(byte)] = move }
+    }
+
+    if rng.chance(0.03) {
+      for byte in u8(0)..=255 { rules[byte] = wide_move(edit rng, size) }
+    }
+
+    otherwise = wide_move(edit rng, size)
+    states.push(ModelState { rules, otherwise, end: wide_move(edit rng, size).action })
+  }
+
+  Model { start: rng.below(size), states }
+}
+
+fn wide_move(edit rng: Rng, size: Int) -> Move {
+  Move { next: rng.below(size), action: awkward_actions[rng.below(awkward_actions.size)] }
+}
+
 pub fn random_input(edit rng: Rng) -> List<u8> {
   List.filled_by(rng.below(30), _ => probes[rng.below(probes.size)])
 }

@@ -1,3 +1,7 @@
+import random
+import ./model
+import ./outlines
+
 const numbers = """
   # Finds numbers.
   set digit = '0'..'9'
@@ -28,6 +32,30 @@ test "a table with every part of the notation" {
     == ["number/begin", "text/", "text/", "text/"]
   expect read.end_actions.map(action => copy read.action_names[action]) == ["finish", ""]
   expect read.class_count == 3
+}
+
+test "however a table is written, each state and byte has the model's step" (seed: u32) {
+  var rng = random.new(seed)
+  plain = model.wide_model(edit rng)
+  read = parse(outlines.of_model(plain, edit rng).write(edit rng).text)
+  names = outlines.state_names[..plain.states.size]
+  expect read.state_names.sorted() == names.sorted()
+  expect read.state_names[read.start] == names[plain.start]
+  for state, name in read.state_names {
+    number = names.find(name) else panic("the names are the same")
+    expect read.action_names[read.end_actions[state]] == plain.states[number].end
+    for byte in u8(0)..=255 {
+      move = plain.move(number, byte)
+      expect read.describe(State(state), byte) == "{names[move.next]}/{move.action}"
+    }
+  }
+}
+
+test "a set's name adds to the bytes on either side of it" {
+  bytes = each("'_' digit", "digit '_'", "digit line", "'_' digit '5'", "both")
+  sets = "set digit = '0'..'9'\nset line = '_'\nset both = line digit"
+  read = parse("{sets}\nstart a\nstate a\n{bytes} -> a word\nelse -> a")
+  expect "_09a".bytes.map(byte => read.describe(0, byte)) == ["a/word", "a/word", "a/word", "a/"]
 }
 
 test "a file from a Windows editor reads the same" {
