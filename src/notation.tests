@@ -80,6 +80,11 @@ test "a gap is refused" {
   expect mistake_in("start a;state a;0x00..0xff -> a;else -> b") == "4: there's no state named b"
   expect mistake_in("start a;state a;0x00..0xfe -> a") == "2: state a has no rule for 0xff"
   expect mistake_in("start a;state a;state b") == "2: state a has no rule for 0x00..0xff"
+  expect mistake_in("start a;state a;else -> a;state dead;end x")
+    == "4: state dead has no rule for 0x00..0xff"
+  expect mistake_in("start a;state a;else -> a;state dead;'x' -> A;else -> A")
+    == "5: there's no state named A"
+  expect mistake_in("state a;else -> a") == "1: the table has no `start` line"
   expect mistake_in("state a;x -> a;set x = 'x'") == "2: no set named x comes before this"
 }
 
@@ -94,6 +99,76 @@ test "a clash is refused" {
   expect mistake_in("set end = 'x'") == "1: `end` is a keyword, so it can't name a set"
 }
 
+test "a gap or a clash on any one byte is refused" {
+  byte = u8(each(0..256))
+  others = spelling.of_set(ByteSet.of_range(byte, byte).complement()).replace(";", `\x3b`)
+  spelled = "0x{byte.hex(2)}"
+  expect mistake_in("start a;state a;{others} -> a")
+    == "2: state a has no rule for {spelling.of_byte(byte)}"
+  expect mistake_in("start a;state a;{others} -> a;{spelled} -> a") == "none"
+  expect mistake_in("start a;state a;{spelled} -> a;{others} -> a;{spelled} -> a")
+    == "5: the state already has a rule for {spelling.of_byte(byte)}"
+}
+
+// Returns the page's mistake, with the place of its line among this state's lines.
+fn mistake_on(page: outlines.Page, state: Int) -> (Int?, Text) {
+  _ = parse(page.text) catch mistake {
+    return (page.line_numbers[state].find(mistake.line), copy mistake.message)
+  }
+
+  (none, "none")
+}
+
+test "a gap in any state of a random table is refused at that state" (seed: u32) {
+  var rng = random.new(seed), outline = outlines.of_model(model.wide_model(edit rng), edit rng)
+  state = rng.below(outline.states.size)
+  lost = u8(rng.below(256))
+
+  // This takes away the `else` as well, so its bytes are missing too.
+  var entries = List<outlines.Entry>(), covered = ByteSet.empty()
+  for entry in outline.states[state] {
+    if entry is :end(_) { entries.push(entry) }
+    :rule(bytes, move) = entry else continue
+    kept = bytes.filter(byte => byte != lost)
+    for byte in kept { covered.add(byte) }
+    if not kept.is_empty() { entries.push(:rule(kept, move)) }
+  }
+
+  outline.states[state] = entries
+  missing = spelling.of_set(covered.complement())
+  expect mistake_on(outline.write(edit rng), state)
+    == (0, "state {outlines.state_names[state]} has no rule for {missing}")
+}
+
+test "a clash in any state of a random table is refused at its later line" (seed: u32) {
+  var rng = random.new(seed), outline = outlines.of_model(model.wide_model(edit rng), edit rng)
+  state = rng.below(outline.states.size)
+  edit entries = outline.states[state]
+  first = rng.below(entries.size)
+
+  // It's a clash even if the two lines agree.
+  other = model.Move { next: rng.below(state + 1), action: "other" }
+  (again, what): (outlines.Entry, Text) = match entries[first] {
+    :rule(bytes, move) => {
+      byte = bytes[rng.below(bytes.size)]
+      rule = outlines.Entry.rule([byte], if rng.chance(0.5) { move } else { other })
+      (rule, "a rule for {spelling.of_byte(byte)}")
+    }
+    :otherwise(move) => (:otherwise(if rng.chance(0.5) { move } else { other }), "an `else`")
+    :end(action) => (:end(if rng.chance(0.5) { action } else { "other" }), "an `end`")
+  }
+
+  second = rng.between(0, entries.size)
+  entries.insert(second, again)
+  expect mistake_on(outline.write(edit rng), state)
+    == (max(first + 1, second) + 1, "the state already has {what}")
+}
+
+test "no keyword can name a set" {
+  word = each("start", "set", "state", "else", "end")
+  expect mistake_in("set {word} = 'x'") == "1: `{word}` is a keyword, so it can't name a set"
+}
+
 test "a line that isn't in the notation is refused" {
   expect mistake_in("else -> a") == "1: expected `start`, `set` or `state`, but found \"else\""
   expect mistake_in("state 1") == `1: expected a state's name, but found "1"`
@@ -103,6 +178,14 @@ test "a line that isn't in the notation is refused" {
     == `2: expected a byte, a range, a string or a set's name, but found "->"`
   expect mistake_in("state a;end -> a") == `2: expected an action's name, but found "->"`
   expect mistake_in("state a;else -> a x y") == `2: expected the end of the line, but found "y"`
+  expect mistake_in(each("start a b", "state a b"))
+    == `1: expected the end of the line, but found "b"`
+  expect mistake_in("state a;end x y") == `2: expected the end of the line, but found "y"`
+  expect mistake_in("set x = 'x' -> a") == `1: expected the end of the line, but found "->"`
+  expect mistake_in("set = 'x'") == `1: expected the set's name, but found "="`
+  expect mistake_in("set x = x") == "1: no set named x comes before this"
+  expect mistake_in("state a;else -> a\rend x")
+    == `2: expected the end of the line, but found "\rend"`
 }
 
 test "damaged text is read or refused, and never panics" (edits: List<(u16, u8?)>) {
