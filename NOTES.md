@@ -21,7 +21,7 @@
 ## Other rules that a user would notice
 - Actions are compared by name. The names of states never matter.
 - Of several shortest inputs, `compare` shows the first in dictionary order, where bytes rank as a–z,
-  A–Z, 0–9, punctuation, white space, and then the rest by value.
+  A–Z, 0–9, punctuation by value, space, LF, tab, CR, and then the rest by value.
 - `compare --out` leaves its file alone when the tables are equivalent.
 - `--out` is refused if it names a table that the command reads. A file is replaced whole or not at all.
 - `pack` prints its summary on standard error, so that `--out /dev/stdout` works.

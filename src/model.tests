@@ -143,6 +143,24 @@ pub fn random_rewrite(seed: u32) -> (Model, Model) {
   (original.unrolled(edit rng), rewrite)
 }
 
+// Returns a table with rules for any bytes, and a rewrite that may differ on a few runs of them.
+pub fn wide_rewrite(seed: u32) -> (Model, Model) {
+  var rng = random.new(seed)
+  original = wide_model(edit rng)
+  var rewrite = original.unrolled(edit rng)
+  size = rewrite.states.size
+  for _ in 0..rng.below(4) {
+    low = rng.below(256)
+    state = rng.below(size)
+    move = Move { ..rewrite.move(state, u8(low)), next: rng.below(size) }
+    for byte in low..min(low + rng.between(1, 9), 256) {
+      rewrite.states[state].rules[u8(byte)] = move
+    }
+  }
+
+  (original, rewrite)
+}
+
 // Returns the length of the shortest input on which the tables differ. It visits every pair of
 // states that an input can reach, a whole level at a time.
 pub fn shortest_difference(a: Model, b: Model) -> Int? {
@@ -161,6 +179,46 @@ pub fn shortest_difference(a: Model, b: Model) -> Int? {
 
     level = next
     length += 1
+  }
+
+  none
+}
+
+// All of the bytes, in the order that NOTES.md gives for choosing among shortest inputs.
+pub const ranked_bytes: List<u8> =
+  List.filled_by(256, byte => u8(byte)).sorted_by(byte => rank(byte))
+
+table rank(byte: u8) -> Int {
+  'a'..='z' => 0
+  'A'..='Z' => 1
+  '0'..='9' => 2
+  '!'..='~' => 3
+  ' '       => 4
+  '\n'      => 5
+  '\t'      => 6
+  '\r'      => 7
+  else      => 8
+}
+
+// Returns the input that `compare` should show. It tries inputs by length and then in dictionary
+// order, and only extends the first one that reaches each pair of states.
+pub fn first_difference(a: Model, b: Model) -> List<u8>? {
+  if a.run([]) != b.run([]) { return [] }
+  var inputs = Map<(Int, Int), List<u8>>(), at = 0
+  inputs[(a.start, b.start)] = []
+  while at < inputs.size {
+    (p, q) = inputs.key_at(at)
+    for byte in ranked_bytes {
+      left = a.move(p, byte)
+      right = b.move(q, byte)
+      differs = left.action != right.action or a.states[left.next].end != b.states[right.next].end
+      if differs { return inputs.value_at(at) + [byte] }
+      if not inputs.has((left.next, right.next)) {
+        inputs[(left.next, right.next)] = inputs.value_at(at) + [byte]
+      }
+    }
+
+    at += 1
   }
 
   none

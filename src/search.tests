@@ -34,6 +34,13 @@ test "a difference on any one byte is found" {
   expect difference(quiet, "{quiet};0x{byte.hex(2)} -> a x") == [byte]
 }
 
+test "of several bytes that show a difference, the one that ranks first is shown" {
+  first = each(0..256)
+  var text = "{quiet}"
+  for byte in model.ranked_bytes[first..] { text.add(";0x{byte.hex(2)} -> a x") }
+  expect difference(quiet, text) == [model.ranked_bytes[first]]
+}
+
 test "the search agrees with one that visits every pair" {
   var lengths = Set<Int?>()
   for seed in u32(0)..1500 {

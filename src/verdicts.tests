@@ -20,6 +20,20 @@ test "a verdict agrees with trying every short input" (seed: u32) {
   }
 }
 
+test "the input that's shown is the first of the shortest, on any bytes" (
+  seed: u32,
+  is_wide: Bool,
+) {
+  (a, b) = if is_wide { model.wide_rewrite(seed) } else { model.random_rewrite(seed) }
+  expected: Verdict = if model.first_difference(a, b) is some(input) {
+    :different(input)
+  } else {
+    :equivalent
+  }
+
+  expect compare(notation.parse(a.text()), notation.parse(b.text())) == expected
+}
+
 // Counts bytes in a ring of states, and gives `action` at the end of an input that stops in the
 // last.
 fn ring(size: Int, action: Str) -> Table {
