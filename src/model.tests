@@ -29,6 +29,12 @@ pub fn Model.run(self, input: [u8]) -> List<Text> {
   actions + [@states[state].end]
 }
 
+pub fn Model.state_after(self, input: [u8]) -> Int {
+  var state = @start
+  for byte in input { state = @move(state, byte).next }
+  state
+}
+
 // Writes the table in the notation.
 pub fn Model.text(self) -> Text {
   var text = "start q{@start}\n"
