@@ -3,21 +3,21 @@ import printf
 import ./shrinking { Shrunk }
 import ./spelling
 import ./tables { Table }
+import ./verdicts
 
 pub const equivalent = "equivalent: the actions match on every input, including at its end\n"
 
 // An action that a table gave, and the state that it was in.
 type Reaction { state: Text, action: Text }
 
-// Describes a shortest input on which two tables differ. Since no shorter one does, they part
-// either on its last byte or at its end.
+// Describes a shortest input on which two tables differ.
 pub fn difference(input: [u8], left_name: Str, left: Table, right_name: Str, right: Table) -> Text {
+  proved require verdicts.is_shortest_difference(left, right, input)
+
   size = input.size.with_noun("byte", "bytes")
   var text = "different: a shortest input that shows it is {spelling.of_bytes(input)} ({size})\n"
-  var at = input.size
-  if input.last() is some(byte)
-      and reaction(left, input, at - 1).action != reaction(right, input, at - 1).action {
-    at -= 1
+  at = parting_offset(input, left, right)
+  if input.get(at) is some(byte) {
     text.add("on its last byte, {spelling.of_byte(byte)}:\n")
   } else {
     text.add("at its end:\n")
@@ -26,10 +26,46 @@ pub fn difference(input: [u8], left_name: Str, left: Table, right_name: Str, rig
   "{text}{side(left_name, reaction(left, input, at))}{side(right_name, reaction(right, input, at))}"
 }
 
+// Returns where the tables' actions first differ. Since they agree on every shorter input, that's
+// either on this one's last byte or at its end.
+fn parting_offset(input: [u8], left: Table, right: Table) -> Size {
+  proved require verdicts.is_shortest_difference(left, right, input)
+  claim input.size - 1 <= result <= input.size
+  claim left.actions(input)[result] != right.actions(input)[result]
+  claim every at in 0..result { left.actions(input)[at] == right.actions(input)[at] }
+
+  prove every at in 0..input.size - 1 { left.actions(input)[at] == right.actions(input)[at] } by {
+    spec shorter = input[..input.size - 1]
+    prove left.actions(shorter) == right.actions(shorter)
+    prove shorter[..at] == input[..at]
+    left.action_at(input, at)
+    left.action_at(shorter, at)
+    right.action_at(input, at)
+    right.action_at(shorter, at)
+  }
+
+  last = Size.of(input.size - 1) else return 0
+  if reaction(left, input, last).action != reaction(right, input, last).action {
+    last
+  } else {
+    input.size
+  }
+}
+
 // Returns what the table does with the byte at this offset, or at the end if there's none.
-fn reaction(source: Table, input: [u8], at: Int) -> Reaction {
+fn reaction(source: Table, input: [u8], at: Size) -> Reaction {
+  require at <= input.size
+  claim result.state == source.state_names[source.state_after(source.start, input[..at])]
+  claim result.action == source.actions(input)[at]
+
+  proof source.action_at(input, at)
   var state = source.start
-  for byte in input[..at] { state = source.step(state, byte).next }
+  for done, byte in input[..at] {
+    invariant state == source.state_after(source.start, input[..done])
+
+    state = source.step(state, byte).next
+  }
+
   action = if input.get(at) is some(byte) {
     source.step(state, byte).action
   } else {

@@ -53,6 +53,7 @@ pub fn Table.step(self, state: State, byte: u8) -> Step {
 // each byte of the input, and then the name of the action at its end.
 pub spec fn Table.actions_from(self, state: State, input: [u8]) -> [Text] {
   require state < @state_count()
+  claim result.size == input.size + 1
   decreases input.size
 
   if input.is_empty() { return [@action_names[@end_actions[state]]] }
@@ -61,6 +62,37 @@ pub spec fn Table.actions_from(self, state: State, input: [u8]) -> [Text] {
 }
 
 pub spec fn Table.actions(self, input: [u8]) -> [Text] { @actions_from(@start, input) }
+
+pub spec fn Table.state_after(self, from: State, input: [u8]) -> State {
+  require from < @state_count()
+  claim result < @state_count()
+  decreases input.size
+
+  last = input.last() else return from
+  @step(@state_after(from, input[..input.size - 1]), last).next
+}
+
+// The actions from an offset on are those of the state that's reached there.
+pub proof fn Table.actions_after(self, input: [u8], at: Int) {
+  require 0 <= at <= input.size
+  claim @actions(input)[at..] == @actions_from(@state_after(@start, input[..at]), input[at..])
+  decreases at
+
+  if at > 0 { @actions_after(input, at - 1) }
+}
+
+// The action at an offset depends only on the state that's reached there, and on the byte.
+pub proof fn Table.action_at(self, input: [u8], at: Int) {
+  require 0 <= at <= input.size
+
+  spec state = @state_after(@start, input[..at])
+  claim @actions(input)[at]
+    == @action_names[
+      if at < input.size { @step(state, input[at]).action } else { @end_actions[state] }
+    ]
+
+  @actions_after(input, at)
+}
 
 pub spec fn Table.names_of(self, steps: [Step]) -> [Text] {
   steps.map(step => @action_names.get(step.action) else "")

@@ -11,14 +11,15 @@ pub spec fn behave_alike(left: Table, right: Table) -> Bool {
   every input: [u8] { left.actions(input) == right.actions(input) }
 }
 
+pub spec fn is_shortest_difference(left: Table, right: Table, input: [u8]) -> Bool {
+  left.actions(input) != right.actions(input) and every other: [u8] {
+    if other.size < input.size { left.actions(other) == right.actions(other) }
+  }
+}
+
 pub fn compare(left: Table, right: Table) -> Verdict {
   claim if result is :equivalent { behave_alike(left, right) }
-  claim if result is :different(input) { left.actions(input) != right.actions(input) }
-  claim if result is :different(input) {
-    every other: [u8] {
-      if other.size < input.size { left.actions(other) == right.actions(other) }
-    }
-  }
+  claim if result is :different(input) { is_shortest_difference(left, right, input) }
 
   both = Joint.new(left, right)
   finding = search.explore(both)
