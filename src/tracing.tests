@@ -62,3 +62,50 @@ test "a trace is the same however the sample is cut" (seed: u32, actions_only: B
   expect chunked.lines().filter(line => not line.starts_with("#"))
     == traced(text, [input[..]], Style { actions_only }).lines()
 }
+
+// Writes the trace that README.md describes, from the model.
+fn plain_trace(plain: model.Model, input: [u8], style: Style) -> Text {
+  var text = ""
+  for at, action in plain.run(input) {
+    state = plain.state_after(input[..at])
+    var words: List<Text> = ["{at}"]
+    if input.get(at) is some(byte) {
+      if style.chunk_size is some(size) and at % size == 0 {
+        place = if style.actions_only { "" } else { " starts in q{state}" }
+        text.add("# chunk {at / size + 1}{place}\n")
+      }
+
+      words.push(spelling.of_byte(byte))
+      if not style.actions_only { words.push("q{state} -> q{plain.move(state, byte).next}") }
+    } else {
+      words.push(if style.actions_only { "end" } else { "end q{state}" })
+    }
+
+    if action != "" { words.push(action) }
+    if action != "" or not style.actions_only { text.add(words.join(" ") + "\n") }
+  }
+
+  text
+}
+
+test "every line of a trace is the model's, in every style" (seed: u32, is_wide: Bool) {
+  var rng = random.new(seed)
+  plain = if is_wide { model.wide_model(edit rng) } else { model.random_model(edit rng) }
+  input = if is_wide { rng.bytes(rng.below(60)) } else { model.random_input(edit rng) }
+
+  // A part may be empty, and may be longer or shorter than the one before it.
+  var parts = List<[u8]>(), rest = input[..]
+  while not rest.is_empty() {
+    size = rng.between(0, rest.size)
+    parts.push(rest[..size])
+    rest = rest[size..]
+  }
+
+  for actions_only in [false, true] {
+    sizes: List<ChunkSize?> = [none, 1, rng.between(2, 40), Int.max_value()]
+    for chunk_size in sizes {
+      style = Style { actions_only, chunk_size }
+      expect traced(plain.text(), parts, style) == plain_trace(plain, input, style)
+    }
+  }
+}
