@@ -103,6 +103,8 @@ pub spec fn Table.names_of(self, steps: [Step]) -> [Text] {
 pub fn Table.scan(self, from: State, chunk: [u8], edit steps: [Step]) -> State {
   require from < @state_count(), steps.size == chunk.size
   claim result < @state_count()
+  claim result == @state_after(from, chunk)
+  claim every at, byte in chunk { steps[at] == @step(@state_after(from, chunk[..at]), byte) }
 
   // Stopping after this chunk and going on from the result gives the actions of the whole input.
   claim every rest: [u8] {
@@ -111,6 +113,11 @@ pub fn Table.scan(self, from: State, chunk: [u8], edit steps: [Step]) -> State {
 
   var state = from
   for at, byte in chunk {
+    invariant state == @state_after(from, chunk[..at])
+    invariant every done in 0..at {
+      steps[done] == @step(@state_after(from, chunk[..done]), chunk[done])
+    }
+
     invariant every rest: [u8] {
       @actions_from(from, chunk + rest)
         == @names_of(steps[..at]) + @actions_from(state, chunk[at..] + rest)
