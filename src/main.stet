@@ -47,6 +47,14 @@ type Trouble { message: Text }
 const exit_different: u8 = 1
 const exit_trouble: u8 = 2
 
+// Nothing is saved until its name has been found not to lead to any table that was read.
+claim before io.save_or_print(out, _) {
+  out is some(path)
+    and every load(file) returned _ { io.is_same_file(path, file.path()) returned false }
+}
+
+claim never uses files except [files.read, io.save_or_print]
+
 fn main() -> u8 {
   options = cli.read<Options>("scantab") catch e { return cli.report(e) }
   run(options.command) catch e {
@@ -70,6 +78,28 @@ fn run(command: Command) -> u8 {
 }
 
 fn run_compare(left_file: cli.File, right_file: cli.File, options: Compare) -> u8 {
+  // The exit code, the words and the saved input are all about the two files that were named.
+  claim if succeeds {
+    any load(first) returned left {
+      first == left_file and any load(second) returned right {
+        second == right_file
+          and if result == 0 {
+            verdicts.behave_alike(left, right) and print(reports.equivalent) returned _
+          } else {
+            result == 1 and any reports.difference(input, _, a, _, b) returned report {
+              a == left
+                and b == right
+                and verdicts.is_shortest_difference(left, right, input)
+                and print(report) returned _
+                and if options.out is some(out) { save(out, input) returned _ }
+            }
+          }
+      }
+    }
+  }
+
+  claim print.calls.size <= 1 and save.calls.size <= 1
+
   left = load(left_file)
   right = load(right_file)
   if options.out is some(out) { refuse_to_overwrite(out, [left_file, right_file]) }
@@ -79,7 +109,7 @@ fn run_compare(left_file: cli.File, right_file: cli.File, options: Compare) -> u
       0
     }
     :different(input) => {
-      if options.out is some(out) { io.save_or_print(out.path(), add => add(input)) }
+      if options.out is some(out) { save(out, input) }
       print(reports.difference(input, left_file.text(), left, right_file.text(), right))
       exit_different
     }
@@ -87,16 +117,32 @@ fn run_compare(left_file: cli.File, right_file: cli.File, options: Compare) -> u
 }
 
 fn run_shrink(file: cli.File) -> u8 {
+  claim before print(text) {
+    any load(named) returned source {
+      named == file and outputs.is_faithful(source, notation.parse(text))
+    }
+  }
+
+  claim if succeeds { print returned _ }
+
   print(outputs.shrunk_text(load(file)))
   0
 }
 
 fn run_pack(file: cli.File, options: Pack) -> u8 {
+  claim before save(_, bytes) {
+    any load(named) returned source {
+      named == file and outputs.is_faithful(source, packed.decode(bytes))
+    }
+  }
+
+  claim if succeeds { save(options.out, _) returned _ }
+
   source = load(file)
   refuse_to_overwrite(options.out, [file])
   shrunk = shrinking.shrink(source)
   bytes = outputs.packed_bytes(source, shrunk)
-  io.save_or_print(options.out.path(), add => add(bytes))
+  save(options.out, bytes)
 
   // This goes to standard error, since the table itself may be going to standard output.
   io.print_error(reports.packing(shrunk, bytes.size))
@@ -138,6 +184,8 @@ fn load(file: cli.File) -> Table {
 
 // Fails if the text can't be written, so that a lost verdict is never taken for one.
 fn print(text: Str) { io.with_stdout(add => add(text)) }
+
+fn save(file: cli.File, bytes: [u8]) { io.save_or_print(file.path(), add => add(bytes)) }
 
 fn refuse_to_overwrite(out: cli.File, inputs: [cli.File]) {
   if inputs.any(input => io.is_same_file(out.path(), input.path())) {

@@ -62,7 +62,13 @@ test "compare says when the difference is at the end" with scenarios {
 
 test "no command overwrites a table that it reads" with scenarios {
   with_tool(() => {
-    expect run_command(each("compare numbers overtuned -o ./numbers", "pack numbers -o ./numbers"))
+    command = each(
+      "compare numbers overtuned",
+      "compare overtuned numbers",
+      "compare tuned numbers",
+      "pack numbers",
+    )
+    expect run_command("{command} -o ./numbers")
       == refuses("./numbers: --out would overwrite a table that's being read")
     expect read_file("numbers") == numbers
   })

@@ -7,7 +7,7 @@ import ./shrinking { Shrunk }
 import ./tables { Table }
 import ./verdicts
 
-spec fn is_faithful(source: Table, smaller: Table) -> Bool {
+pub spec fn is_faithful(source: Table, smaller: Table) -> Bool {
   verdicts.behave_alike(source, smaller) and smaller.state_count() <= source.state_count()
 }
 

@@ -46,6 +46,20 @@ expect_exit 0 "$PROGRAM" compare quotes packed
 expect_exit 0 "$PROGRAM" trace packed shown --actions
 expect_text out '1 end unclosed'
 
+# A table is safe from --out under its other names too.
+cp lax original
+ln -s lax soft
+ln lax hard
+for name in soft hard; do
+  expect_exit 2 "$PROGRAM" compare quotes lax --out "$name"
+  expect_text err 'would overwrite'
+  expect_exit 2 "$PROGRAM" compare "$name" quotes --out lax
+  expect_text err 'would overwrite'
+  expect_exit 2 "$PROGRAM" pack lax --out "$name"
+  expect_text err 'would overwrite'
+done
+cmp lax original
+
 # A verdict that can't be written is trouble, whichever verdict it was.
 if [ -w /dev/full ]; then
   expect_exit 2 sh -c '"$PROGRAM" compare quotes packed > /dev/full'
