@@ -48,6 +48,32 @@ test "compare exits with 1 for a difference, and can save its input" with scenar
   })
 }
 
+test "the saved input is exactly its bytes, even if they aren't text or there are none"
+    with scenarios {
+  with_tool(() => {
+    write_file("quiet", "start a\nstate a\nelse -> a")
+    write_file("high", "start a\nstate a\n0xff -> b\nelse -> a\nstate b\n0x00 -> a x\nelse -> a")
+    write_file("ends", "start a\nstate a\nelse -> a\nend x")
+    expect run_command("compare quiet high -o shown").exit_code == 1
+    expect read_file_bytes("shown") == [0xff, 0]
+    expect run_command("compare quiet ends -o shown").exit_code == 1
+    expect read_file("shown") == ""
+  })
+}
+
+test "equivalent tables leave an old --out file alone" with scenarios {
+  with_tool(() => {
+    expect run_command("compare numbers tuned --out sample").exit_code == 0
+    expect read_file("sample") == "-1 2."
+  })
+}
+
+test "whatever fails, a saved input is the old one or the new one" with scenarios {
+  with_tool(() => {
+    check_all_or_nothing("compare numbers overtuned -o sample", reads: ["trace numbers sample"])
+  })
+}
+
 test "compare says when the difference is at the end" with scenarios {
   with_tool(() => {
     write_file("lax", numbers.replace("end emit_integer", ""))
@@ -146,6 +172,46 @@ test "trace reads standard input if there's no sample" with scenarios {
   })
 }
 
+test "a sample that takes many reads is traced once, in order" with scenarios {
+  with_tool(() => {
+    write_file("long", "{" ".repeat(99_998)}1 ".repeat(3))
+    expect run_command("trace numbers long --actions --chunk 250000") == prints(0, [
+      "# chunk 1",
+      "99998 '1' begin",
+      "99999 ' ' emit_integer",
+      "199998 '1' begin",
+      "199999 ' ' emit_integer",
+      "# chunk 2",
+      "299998 '1' begin",
+      "299999 ' ' emit_integer",
+    ])
+  })
+}
+
+test "every command refuses a bad table, and prints and saves nothing" with scenarios {
+  with_tool(() => {
+    (contents, message) = each(
+      ("".bytes, ":1: the table has no `start` line"),
+      ("start a\nstate a\n0x00..0xfe -> a".bytes, ":2: state a has no rule for 0xff"),
+      ("state a\n0x80 -> a\n0x80 -> a".bytes, ":3: the state already has a rule for 0x80"),
+      ([u8(0x89)][..], ": can't read this packed table: it's cut short"),
+    )
+    write_file("bad", contents)
+    for command in [
+      "compare bad numbers -o saved",
+      "compare numbers bad -o saved",
+      "compare bad bad",
+      "shrink bad",
+      "pack bad -o saved",
+      "trace bad sample",
+    ] {
+      expect run_command(command) == refuses("bad{message}")
+    }
+
+    expect read_file_bytes("saved") is none
+  })
+}
+
 test "a bad table, file or option exits with 2" with scenarios {
   with_tool(() => {
     expect run_command("trace gap") == refuses("gap:2: state a has no rule for 0x00..'`' 'b'..0xff")
@@ -157,7 +223,8 @@ test "a bad table, file or option exits with 2" with scenarios {
 
 test "a reader that goes away ends the tool with 141" with scenarios {
   with_tool(() => {
-    process = start_command("trace numbers sample")
+    process =
+      start_command(each("trace numbers sample", "compare numbers overtuned", "shrink tuned"))
     process.close_output()
     expect process.wait_for_exit(1m) == 141
   })

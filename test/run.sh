@@ -64,7 +64,18 @@ cmp lax original
 if [ -w /dev/full ]; then
   expect_exit 2 sh -c '"$PROGRAM" compare quotes packed > /dev/full'
   expect_exit 2 sh -c '"$PROGRAM" compare quotes lax > /dev/full'
+  expect_exit 2 sh -c '"$PROGRAM" shrink quotes > /dev/full'
+  expect_exit 2 sh -c '"$PROGRAM" trace quotes sample > /dev/full'
 fi
+
+# So is a file that can't be saved, and then there's no verdict.
+expect_exit 2 "$PROGRAM" compare quotes lax --out missing/shown
+[ ! -s out ]
+expect_exit 2 "$PROGRAM" pack quotes --out missing/packed
+
+# A packed table can go down a pipe, with nothing mixed in.
+"$PROGRAM" pack quotes --out /dev/stdout 2> err | cmp - packed
+expect_text err 'packed 2 states into 2'
 
 expect_exit 2 "$PROGRAM" trace missing sample
 expect_text err 'no such file or folder'
