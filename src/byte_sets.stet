@@ -3,73 +3,157 @@ import ./tables { ClassCount }
 
 pub type ByteSet { words: [u64; 4] }
 
-pub fn ByteSet.empty() -> ByteSet { ByteSet { words: [0; 4] } }
+pub fn ByteSet.empty() -> ByteSet {
+  claim every byte: u8 { not result.has(byte) }
+
+  ByteSet { words: [0; 4] }
+}
 
 pub fn ByteSet.of_range(low: u8, high: u8) -> ByteSet {
+  claim every byte: u8 { result.has(byte) == (low <= byte <= high) }
+
   var set = ByteSet.empty()
-  for byte in low..=high { set.add(byte) }
+  for byte in Int(low)..Int(high) + 1 {
+    invariant every other: u8 { set.has(other) == (low <= other < byte and other <= high) }
+
+    set.add(u8(byte))
+  }
+
   set
 }
 
-pub fn ByteSet.add(edit self, byte: u8) { @words[byte / 64] |= u64(1) << (byte % 64) }
+pub fn ByteSet.add(edit self, byte: u8) {
+  claim every other: u8 { @has(other) == (other == byte or (old self).has(other)) }
+
+  @words[byte / 64] |= u64(1) << (byte % 64)
+}
 
 pub fn ByteSet.has(self, byte: u8) -> Bool { (@words[byte / 64] >> (byte % 64)) & 1 == 1 }
 
-pub fn ByteSet.is_empty(self) -> Bool { @words == [0; 4] }
+pub fn ByteSet.is_empty(self) -> Bool {
+  claim result == every byte: u8 { not @has(byte) }
+
+  @words == [0; 4]
+}
 
 pub fn ByteSet.count(self) -> Int { @words.sum(word => word.count_ones()) }
 
 pub fn ByteSet.union(self, other: ByteSet) -> ByteSet {
+  claim every byte: u8 { result.has(byte) == (@has(byte) or other.has(byte)) }
+
   var set = self
   for i in 0..4 { set.words[i] |= other.words[i] }
   set
 }
 
 pub fn ByteSet.intersection(self, other: ByteSet) -> ByteSet {
+  claim every byte: u8 { result.has(byte) == (@has(byte) and other.has(byte)) }
+
   var set = self
   for i in 0..4 { set.words[i] &= other.words[i] }
   set
 }
 
 pub fn ByteSet.complement(self) -> ByteSet {
+  claim every byte: u8 { result.has(byte) == not @has(byte) }
+
   var set = self
   for edit word in set.words { word = ~word }
   set
 }
 
+// Removes the lowest byte, and returns it.
+pub fn ByteSet.take_lowest(edit self) -> u8? {
+  claim if result is some(lowest) { (old self).has(lowest) } else { @is_empty() }
+  claim every byte: u8 { @has(byte) == ((old self).has(byte) and result != byte) }
+
+  for i in 0..4 {
+    word = @words[i]
+    if word == 0 { continue }
+    @words[i] = word & (word - 1)
+    return u8(i * 64 + word.trailing_zeros())
+  }
+
+  none
+}
+
 // Visits the bytes in ascending order.
 pub fn ByteSet.each(self, visit: fn(u8)) {
-  for i, word in @words {
-    var left = word
-    while left != 0 {
-      visit(u8(i * 64 + left.trailing_zeros()))
-      left &= left - 1
-    }
-  }
+  var left = self
+  while left.take_lowest() is some(byte) { visit(byte) }
 }
 
 // A division of the 256 bytes into classes, which are numbered in the order of their lowest bytes.
 pub type Classes { pub readonly class_of: [u8; 256], pub readonly count: ClassCount }
+  claim every byte in 0..256 { @class_of[byte] < @count and is_in_order(@class_of, byte) }
+  claim if @count == 256 {
+    every byte in 0..256 { @class_of[byte] == byte }
+  }
+
+// Whether the class before this byte's has a lower byte.
+spec fn is_in_order(class_of: [u8; 256], byte: Int) -> Bool {
+  require 0 <= byte < 256
+
+  class_of[byte] == 0 or any lower in 0..byte { class_of[lower] == class_of[byte] - 1 }
+}
 
 // Starts with all of the bytes in one class.
 pub fn Classes.new() -> Classes { Classes { class_of: [0; 256], count: 1 } }
 
 // Divides the classes further, so that bytes stay together only if they have the same label.
 pub fn Classes.split_by(edit self, label: fn(u8) -> Int) {
-  var numbers = Map<(u8, Int), Bool>()
-  for byte in u8(0)..=255 {
-    @class_of[byte] = u8(numbers.position_or_insert((@class_of[byte], label(byte)), true))
+  claim every a: u8, b: u8 {
+    (@class_of[a] == @class_of[b])
+      == ((old @class_of)[a] == (old @class_of)[b] and label(a) == label(b))
   }
 
-  @count = numbers.size
+  var numbers = Map<(u8, Int), Bool>(), class_of = [u8(0); 256]
+  for byte in 0..256 {
+    invariant numbers.size <= byte and (byte == 0 or numbers.size > 0)
+    invariant every done in 0..byte {
+      class_of[done] < numbers.size
+        and numbers.key_at(class_of[done]) == (@class_of[done], label(u8(done)))
+    }
+
+    invariant every class in 0..numbers.size {
+      any done in 0..byte { class_of[done] == class }
+    }
+
+    invariant every done in 0..byte { is_in_order(class_of, done) }
+    invariant if numbers.size == byte {
+      every done in 0..byte { class_of[done] == done }
+    }
+
+    class = u8(numbers.position_or_insert((@class_of[byte], label(u8(byte))), true))
+    spec before = class_of
+    prove class == 0 or any lower in 0..byte { class_of[lower] == class - 1 }
+    class_of[byte] = class
+    prove is_in_order(class_of, byte)
+    prove every done in 0..byte { is_in_order(class_of, done) } by {
+      prove is_in_order(before, done)
+    }
+  }
+
+  self = Classes { class_of, count: numbers.size }
 }
 
 // Returns the lowest byte of each class.
 pub fn Classes.lowest_bytes(self) -> ByteSet {
+  claim every byte: u8 {
+    any lowest: u8 { result.has(lowest) and @class_of[lowest] == @class_of[byte] }
+  }
+
   var lowest = ByteSet.empty(), seen = 0
-  for byte in u8(0)..=255 {
+  for byte in 0..256 {
+    invariant seen >= 0 and every done in 0..byte { @class_of[done] < seen }
+    invariant every class in 0..seen {
+      any first: u8 { lowest.has(first) and @class_of[first] == class }
+    }
+
+    prove is_in_order(@class_of, byte)
     if @class_of[byte] == seen {
-      lowest.add(byte)
+      lowest.add(u8(byte))
+      prove lowest.has(u8(byte))
       seen += 1
     }
   }
