@@ -38,6 +38,58 @@ type Draft {
   rules: List<Rule> = [],
   open: OpenState? = none,
 }
+  // Whatever is referred to exists.
+  claim @end_actions.size == @state_names.size
+  claim @state_names.size == @mentions.values().count(mention => mention.declared_as is not none)
+  claim @action_names.size > 0 and every action in @end_actions { action < @action_names.size }
+  claim if @start is some(id) { id < @mentions.size }
+  claim every name, mention in @mentions {
+    if mention.declared_as is some(state) {
+      state < @state_names.size and @state_names[state] == name
+    }
+  }
+  claim every rule in @rules {
+    rule.state < @state_names.size
+      and rule.bytes < @used_sets.size
+      and rule.next < @mentions.size
+      and rule.action < @action_names.size
+  }
+  claim if @open is some(open) {
+    open.state == @state_names.size - 1
+      and if open.otherwise is some((next, action)) {
+        next < @mentions.size and action < @action_names.size
+      }
+  }
+
+  // There's no clash.
+  claim has_no_clash(@rules, @used_sets)
+
+  // There's no gap, except in the state that's still being read.
+  claim every state in 0..@state_names.size {
+    every byte: u8 {
+      is_ruled(@rules, @used_sets, state, byte)
+        == if @open is some(open) and open.state == state { open.covered.has(byte) } else { true }
+    }
+  }
+
+spec fn covers(rule: Rule, sets: Set<ByteSet>, state: Int, byte: u8) -> Bool {
+  rule.state == state and rule.bytes < sets.size and sets.key_at(rule.bytes).has(byte)
+}
+
+spec fn is_ruled(rules: [Rule], sets: Set<ByteSet>, state: Int, byte: u8) -> Bool {
+  any at in 0..rules.size { covers(rules[at], sets, state, byte) }
+}
+
+spec fn has_no_clash(rules: [Rule], sets: Set<ByteSet>) -> Bool {
+  every at, rule in rules {
+    every earlier in 0..at {
+      every byte: u8 {
+        not (covers(rule, sets, rule.state, byte)
+          and covers(rules[earlier], sets, rule.state, byte))
+      }
+    }
+  }
+}
 
 pub fn parse(text: [u8]) -> Table fails Mistake {
   var draft = Draft {}, number = 0
@@ -62,9 +114,7 @@ fn Draft.read_line(edit self, edit line: Line) {
   } else if line.eat_keyword("set") {
     @read_named_set(edit line)
   } else {
-    var open = @open else fail line.expected("`start`, `set` or `state`")
-    @read_rule(edit line, edit open)
-    @open = open
+    @read_rule(edit line)
   }
 }
 
@@ -96,24 +146,30 @@ fn Draft.open_state(edit self, edit line: Line) {
 
 // Gives the `else` rule every byte that the state's other rules left.
 fn Draft.close_state(edit self) {
-  open = @open.take() else return
+  claim if succeeds { @open is none }
+
+  open = @open else return
   left = open.covered.complement()
-  if left.is_empty() { return }
-  target = open.otherwise else fail Mistake {
-    line: open.line,
-    message: "state {@state_names[open.state]} has no rule for {spelling.of_set(left)}",
+  if not left.is_empty() {
+    target = open.otherwise else fail Mistake {
+      line: open.line,
+      message: "state {@state_names[open.state]} has no rule for {spelling.of_set(left)}",
+    }
+
+    @add_rule(open, left, target)
   }
 
-  @add_rule(open.state, left, target)
+  @open = none
 }
 
-fn Draft.read_rule(edit self, edit line: Line, edit open: OpenState) {
+fn Draft.read_rule(edit self, edit line: Line) {
+  open = @open else fail line.expected("`start`, `set` or `state`")
   if line.eat_keyword("end") {
     if @end_actions[open.state] != no_action { fail line.mistake("the state already has an `end`") }
     @end_actions[open.state] = @read_action(edit line) else fail line.expected("an action's name")
   } else if line.eat_keyword("else") {
     if open.otherwise is not none { fail line.mistake("the state already has an `else`") }
-    open.otherwise = @read_target(edit line)
+    @open = OpenState { ..open, otherwise: @read_target(edit line) }
   } else {
     bytes = @read_bytes(edit line)
     clash = bytes.intersection(open.covered)
@@ -121,15 +177,19 @@ fn Draft.read_rule(edit self, edit line: Line, edit open: OpenState) {
       fail line.mistake("the state already has a rule for {spelling.of_set(clash)}")
     }
 
-    open.covered = open.covered.union(bytes)
-    @add_rule(open.state, bytes, @read_target(edit line))
+    @add_rule(open, bytes, @read_target(edit line))
   }
 }
 
-fn Draft.add_rule(edit self, state: State, bytes: ByteSet, target: (MentionId, Action)) {
+fn Draft.add_rule(edit self, open: OpenState, bytes: ByteSet, target: (MentionId, Action)) {
+  proved require @open == open and target.0 < @mentions.size and target.1 < @action_names.size
+  proved require every byte: u8 { not (bytes.has(byte) and open.covered.has(byte)) }
+  claim @open == OpenState { ..open, covered: open.covered.union(bytes) }
+
   @used_sets.add(bytes)
   position = @used_sets.position(bytes) else panic("it was just added")
-  @rules.push(Rule { state, bytes: u32(position), next: target.0, action: target.1 })
+  @rules.push(Rule { state: open.state, bytes: u32(position), next: target.0, action: target.1 })
+  @open = OpenState { ..open, covered: open.covered.union(bytes) }
 }
 
 // Reads one or more bytes, ranges, strings and names of sets.
@@ -153,47 +213,63 @@ fn Draft.read_bytes(self, edit line: Line) -> ByteSet {
 
 // Reads `-> STATE` or `-> STATE ACTION`.
 fn Draft.read_target(edit self, edit line: Line) -> (MentionId, Action) {
+  claim if succeeds { result.0 < @mentions.size and result.1 < @action_names.size }
+
   if not line.eat("->") { fail line.expected("`->`") }
   next = @read_mention(edit line)
   (next, @read_action(edit line) else no_action)
 }
 
 fn Draft.read_mention(edit self, edit line: Line) -> MentionId {
+  claim if succeeds { result < @mentions.size }
+  claim @mentions.size >= (old @mentions).size
+
   name = line.name() else fail line.expected("a state's name")
   MentionId(@mentions.position_or_insert(name, Mention { first_line: line.number }))
 }
 
 fn Draft.read_action(edit self, edit line: Line) -> Action? {
+  claim if result is some(action) { action < @action_names.size }
+
   name = try line.name()
   @action_names.add(name)
   Action(@action_names.position(name) else panic("it was just added"))
 }
 
 fn Draft.finish(take self) -> Table {
-  var states = List<State>()
-  for name, mention in @mentions {
-    state = mention.declared_as
-      else fail Mistake { line: mention.first_line, message: "there's no state named {name}" }
-    states.push(state)
+  proved require @open is none
+
+  // Each state and byte has a rule, and the table takes that rule's step.
+  claim if succeeds {
+    result.state_names == old @state_names
+      and result.end_actions == old @end_actions
+      and result.action_names == (old @action_names).keys()
+      and (old @start) is some(start)
+      and result.state_names[result.start] == (old @mentions).key_at(start)
   }
 
+  claim if succeeds {
+    every state in 0..result.state_count() {
+      every byte: u8 { is_ruled(old @rules, old @used_sets, state, byte) }
+    }
+  }
+
+  claim if succeeds {
+    every rule in old @rules {
+      every byte: u8 {
+        step = result.step(rule.state, byte)
+        if covers(rule, old @used_sets, rule.state, byte) {
+          result.state_names[step.next] == (old @mentions).key_at(rule.next)
+            and step.action == rule.action
+        }
+      }
+    }
+  }
+
+  states = @mentioned_states()
   start = @start else fail Mistake { line: 1, message: "the table has no `start` line" }
-
-  var classes = Classes.new()
-  for set in @used_sets {
-    if classes.count < 256 { classes.split_by(byte => Int(set.has(byte))) }
-  }
-
-  // Each state's rules cover every byte once, so this writes every step once.
-  var steps = List.filled(@state_names.size * classes.count, Step { next: 0, action: no_action })
-  lowest_bytes = classes.lowest_bytes()
-  for rule in @rules {
-    step = Step { next: states[rule.next], action: rule.action }
-    @used_sets.key_at(rule.bytes).intersection(lowest_bytes).each(byte => {
-      steps[Int(rule.state) * classes.count + classes.class_of[byte]] = step
-    })
-  }
-
+  classes = classes_of(@used_sets)
+  steps = @lay_out(classes, states)
   Table {
     state_names: take @state_names,
     action_names: @action_names.keys(),
@@ -202,5 +278,142 @@ fn Draft.finish(take self) -> Table {
     class_count: classes.count,
     steps,
     end_actions: take @end_actions,
+  }
+}
+
+// Returns the state that each mention stands for.
+fn Draft.mentioned_states(self) -> List<State> {
+  claim if succeeds {
+    result.size == @mentions.size and every id, state in result {
+      state < @state_names.size and @state_names[state] == @mentions.key_at(id)
+    }
+  }
+
+  var states = List<State>()
+  for name, mention in @mentions {
+    invariant every id, state in states {
+      state < @state_names.size and @state_names[state] == @mentions.key_at(id)
+    }
+
+    state = mention.declared_as
+      else fail Mistake { line: mention.first_line, message: "there's no state named {name}" }
+    states.push(state)
+  }
+
+  states
+}
+
+// Groups the bytes that none of the sets tells apart.
+fn classes_of(sets: Set<ByteSet>) -> Classes {
+  claim every at in 0..sets.size { has_whole_classes(sets.key_at(at), result) }
+
+  var classes = Classes.new()
+  for at in 0..sets.size {
+    invariant every done in 0..at { has_whole_classes(sets.key_at(done), classes) }
+
+    set = sets.key_at(at)
+    if classes.count < 256 { classes.split_by(byte => Int(set.has(byte))) }
+  }
+
+  classes
+}
+
+spec fn has_whole_classes(set: ByteSet, classes: Classes) -> Bool {
+  every a: u8, b: u8 {
+    if classes.class_of[a] == classes.class_of[b] { set.has(a) == set.has(b) }
+  }
+}
+
+// Returns the table's steps. Each state's rules cover every byte once, so this writes every step
+// once.
+fn Draft.lay_out(self, classes: Classes, states: [State]) -> List<Step> {
+  proved require states.size == @mentions.size
+    and every state in states { state < @state_names.size }
+  proved require every at in 0..@used_sets.size {
+    has_whole_classes(@used_sets.key_at(at), classes)
+  }
+
+  claim result.size == @state_names.size * classes.count
+  claim every step in result {
+    step.next < @state_names.size and step.action < @action_names.size
+  }
+
+  claim every rule in @rules { is_laid_out(rule, @used_sets, classes, states, result) }
+
+  var steps = List.filled(@state_names.size * classes.count, Step { next: 0, action: no_action })
+  lowest_bytes = classes.lowest_bytes()
+  for at, rule in @rules {
+    invariant every step in steps {
+      step.next < @state_names.size and step.action < @action_names.size
+    }
+
+    invariant every done in 0..at {
+      is_laid_out(@rules[done], @used_sets, classes, states, steps)
+    }
+
+    step = Step { next: states[rule.next], action: rule.action }
+    spec before = steps
+    fill_row(edit steps, rule.state, @used_sets.key_at(rule.bytes), classes, lowest_bytes, step)
+  }
+
+  steps
+}
+
+spec fn is_laid_out(
+  rule: Rule,
+  sets: Set<ByteSet>,
+  classes: Classes,
+  states: [State],
+  steps: [Step],
+) -> Bool {
+  rule.next < states.size and every byte: u8 {
+    if covers(rule, sets, rule.state, byte) {
+      steps.get(rule.state * classes.count + classes.class_of[byte])
+        == Step { next: states[rule.next], action: rule.action }
+    }
+  }
+}
+
+// Gives a state this step for these bytes.
+fn fill_row(
+  edit steps: [Step],
+  state: State,
+  bytes: ByteSet,
+  classes: Classes,
+  lowest_bytes: ByteSet,
+  step: Step,
+) {
+  proved require (state + 1) * classes.count <= steps.size
+  proved require has_whole_classes(bytes, classes) and lowest_bytes == classes.lowest_bytes()
+  spec first = state * classes.count
+  claim every byte: u8 {
+    at = first + classes.class_of[byte]
+    steps[at] == if bytes.has(byte) { step } else { (old steps)[at] }
+  }
+
+  claim every at in 0..steps.size {
+    steps[at] == (old steps)[at] or (first <= at < first + classes.count and steps[at] == step)
+  }
+
+  var left = bytes.intersection(lowest_bytes)
+  while left.take_lowest() is some(byte) {
+    invariant every other: u8 {
+      if left.has(other) { bytes.has(other) }
+    }
+
+    invariant every other: u8 {
+      at = first + classes.class_of[other]
+      if not bytes.has(other) {
+        steps[at] == (old steps)[at]
+      } else {
+        steps[at] == step or left.has(other) or not lowest_bytes.has(other)
+      }
+    }
+
+    invariant every at in 0..steps.size {
+      steps[at] == (old steps)[at] or (first <= at < first + classes.count and steps[at] == step)
+    }
+
+    steps[Int(state) * classes.count + classes.class_of[byte]] = step
   }
 }
