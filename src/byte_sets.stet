@@ -66,6 +66,7 @@ pub fn ByteSet.complement(self) -> ByteSet {
 pub fn ByteSet.take_lowest(edit self) -> u8? {
   claim if result is some(lowest) { (old self).has(lowest) } else { @is_empty() }
   claim every byte: u8 { @has(byte) == ((old self).has(byte) and result != byte) }
+  claim if result is not none { @count() < (old self).count() }
 
   for i in 0..4 {
     word = @words[i]
@@ -80,7 +81,11 @@ pub fn ByteSet.take_lowest(edit self) -> u8? {
 // Visits the bytes in ascending order.
 pub fn ByteSet.each(self, visit: fn(u8)) {
   var left = self
-  while left.take_lowest() is some(byte) { visit(byte) }
+  while left.take_lowest() is some(byte) {
+    decreases left.count()
+
+    visit(byte)
+  }
 }
 
 // A division of the 256 bytes into classes, which are numbered in the order of their lowest bytes.

@@ -92,6 +92,9 @@ spec fn has_no_clash(rules: [Rule], sets: Set<ByteSet>) -> Bool {
 }
 
 pub fn parse(text: [u8]) -> Table fails Mistake {
+  claim never panics
+  claim terminates
+
   var draft = Draft {}, number = 0
   for bytes in (text.strip_prefix(byte_order_mark) else text).split('\n') {
     number += 1
@@ -270,6 +273,8 @@ fn Draft.finish(take self) -> Table {
   start = @start else fail Mistake { line: 1, message: "the table has no `start` line" }
   classes = classes_of(@used_sets)
   steps = @lay_out(classes, states)
+
+  // allow(slow-guard): it's one pass over each table that's read.
   Table {
     state_names: take @state_names,
     action_names: @action_names.keys(),
@@ -397,6 +402,7 @@ fn fill_row(
 
   var left = bytes.intersection(lowest_bytes)
   while left.take_lowest() is some(byte) {
+    decreases left.count()
     invariant every other: u8 {
       if left.has(other) { bytes.has(other) }
     }

@@ -85,6 +85,9 @@ pub fn encode(source: Table) -> List<u8> {
 
 // The names of states aren't packed, so they come back as s0, s1 and so on.
 pub fn decode(bytes: [u8]) -> Table fails Damage {
+  claim never panics
+  claim terminates
+
   (shape, body) = read_header(bytes)
 
   // This comes before anything is allocated, so that a small file can't ask for a huge table.
@@ -96,8 +99,19 @@ pub fn decode(bytes: [u8]) -> Table fails Damage {
   class_of = read_classes(edit bits, shape.classes)
   var steps = List<Step>(), end_actions = List<Action>()
   steps.reserve(shape.states * shape.classes)
-  for _ in 0..shape.states {
-    for _ in 0..shape.classes {
+  spec step_bits = width(shape.states) + width(shape.actions)
+  spec row_bits = shape.classes * step_bits + width(shape.actions)
+  for state in 0..shape.states {
+    invariant bits.remaining() >= (shape.states - state) * row_bits
+    invariant steps.size == state * shape.classes and end_actions.size == state
+    invariant every step in steps { step.next < shape.states and step.action < shape.actions }
+    invariant every action in end_actions { action < shape.actions }
+
+    for class in 0..shape.classes {
+      invariant bits.remaining() >= (shape.states - state) * row_bits - class * step_bits
+      invariant steps.size == state * shape.classes + class
+      invariant every step in steps { step.next < shape.states and step.action < shape.actions }
+
       next = read_below(edit bits, shape.states)
       steps.push(Step { next, action: read_below(edit bits, shape.actions) })
     }
@@ -132,6 +146,8 @@ fn read_header(bytes: [u8]) -> (Shape, [u8]) fails Damage {
 }
 
 fn read_names(bytes: [u8], count: Count) -> List<Text> fails Damage {
+  claim if succeeds { result.size == count }
+
   var names = Set<Text>.of([""]), rest = bytes
   while not rest.is_empty() {
     (name, some(after)) = rest.cut(0) else fail :bad_names
@@ -145,9 +161,22 @@ fn read_names(bytes: [u8], count: Count) -> List<Text> fails Damage {
 }
 
 fn read_classes(edit bits: low_bits.Reader, count: ClassCount) -> [u8; 256] fails Damage {
+  proved require bits.remaining() >= 256 * width(count)
+  claim if succeeds {
+    bits.remaining() == (old bits).remaining() - 256 * width(count)
+  }
+
+  claim if succeeds {
+    every class in result { class < count }
+  }
+
   var class_of = [u8(0); 256], seen = 0
-  for edit class in class_of {
+  for byte in 0..256 {
+    invariant bits.remaining() == (old bits).remaining() - byte * width(count)
+    invariant every done in 0..byte { class_of[done] < seen }
+
     class = u8(read_field(edit bits, count))
+    class_of[byte] = class
     if class > seen { fail :bad_classes }
     if class == seen { seen += 1 }
   }
@@ -157,11 +186,20 @@ fn read_classes(edit bits: low_bits.Reader, count: ClassCount) -> [u8; 256] fail
 }
 
 fn read_below(edit bits: low_bits.Reader, count: Count) -> u32 fails Damage {
+  proved require bits.remaining() >= width(count)
+  claim if succeeds {
+    result < count and bits.remaining() == (old bits).remaining() - width(count)
+  }
+
   number = read_field(edit bits, count)
   if number >= count { fail :out_of_range }
   u32(number)
 }
 
 fn read_field(edit bits: low_bits.Reader, count: Count) -> Int {
+  proved require bits.remaining() >= width(count)
+  claim bits.remaining() == (old bits).remaining() - width(count)
+  claim 0 <= result < 1 << width(count)
+
   bits.unsigned(width(count)) catch _ { panic("the size was checked against the shape") }
 }

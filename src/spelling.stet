@@ -21,7 +21,7 @@ pub fn of_bytes(bytes: [u8]) -> Text {
 pub fn of_set(set: ByteSet) -> Text {
   var ranges = List<(u8, u8)>()
   set.each(byte => {
-    if edit ranges.last() is some(range) and range.1 + 1 == byte {
+    if edit ranges.last() is some(range) and Int(range.1) + 1 == byte {
       range.1 = byte
     } else {
       ranges.push((byte, byte))
@@ -32,7 +32,7 @@ pub fn of_set(set: ByteSet) -> Text {
 }
 
 fn of_range(low: u8, high: u8) -> Text {
-  match high - low {
+  match Int(high) - low {
     0 => of_byte(low)
     1 => "{of_byte(low)} {of_byte(high)}"
     else => "{of_byte(low)}..{of_byte(high)}"
