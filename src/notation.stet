@@ -189,6 +189,16 @@ fn Draft.add_rule(edit self, open: OpenState, bytes: ByteSet, target: (MentionId
   proved require every byte: u8 { not (bytes.has(byte) and open.covered.has(byte)) }
   claim @open == OpenState { ..open, covered: open.covered.union(bytes) }
 
+  // The rule is kept just as it was given, and so are the earlier ones.
+  claim @rules.last() is some(rule)
+    and @rules == old @rules + [rule]
+    and rule.state == open.state
+    and @used_sets.key_at(rule.bytes) == bytes
+    and (rule.next, rule.action) == target
+  claim every at in 0..(old @used_sets).size {
+    @used_sets.key_at(at) == (old @used_sets).key_at(at)
+  }
+
   @used_sets.add(bytes)
   position = @used_sets.position(bytes) else panic("it was just added")
   @rules.push(Rule { state: open.state, bytes: u32(position), next: target.0, action: target.1 })
@@ -197,21 +207,27 @@ fn Draft.add_rule(edit self, open: OpenState, bytes: ByteSet, target: (MentionId
 
 // Reads one or more bytes, ranges, strings and names of sets.
 fn Draft.read_bytes(self, edit line: Line) -> ByteSet {
-  var all = ByteSet.empty()
-  loop {
-    if line.bytes() is some(bytes) {
-      all = all.union(bytes)
-    } else if line.name() is some(name) {
-      bytes = @named_sets.get(name) else fail line.mistake("no set named {name} comes before this")
-      all = all.union(bytes)
-    } else {
-      if all.is_empty() {
-        fail line.expected("a byte, a range, a string or a set's name")
-      }
-
-      return all
+  claim if succeeds {
+    every byte: u8 {
+      result.has(byte)
+        == any Draft.read_part returned part { part is some(bytes) and bytes.has(byte) }
     }
   }
+
+  var all = ByteSet.empty()
+  while @read_part(edit line) is some(bytes) { all = all.union(bytes) }
+  if all.is_empty() {
+    fail line.expected("a byte, a range, a string or a set's name")
+  }
+
+  all
+}
+
+// Reads a byte, a range, a string or a set's name if one comes next.
+fn Draft.read_part(self, edit line: Line) -> ByteSet? {
+  if line.bytes() is some(bytes) { return bytes }
+  name = try line.name()
+  @named_sets.get(name) else fail line.mistake("no set named {name} comes before this")
 }
 
 // Reads `-> STATE` or `-> STATE ACTION`.
