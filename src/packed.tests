@@ -29,12 +29,57 @@ test "the format, worked by hand" {
 }
 
 fn expect_round_trip(source: Table) {
+  expect encode(source) == plain_bytes(source)
   read_back = decode(encode(source))
-  expect read_back == Table { ..source, state_names: read_back.state_names }
+  state_names = List.filled_by(source.state_count(), state => "s{state}")
+  expect read_back == Table { ..source, state_names }
 }
 
 test "decoding undoes encoding" (seed: u32) {
   (_, plain) = model.random_rewrite(seed)
+  expect_round_trip(smallest(plain.text()))
+}
+
+// The layout, as the top of packed.stet gives it. A round trip would miss a change to
+// both the writer and the reader, after which old files would be misread.
+fn plain_bytes(source: Table) -> List<u8> {
+  states = source.state_count()
+  actions = source.action_names.size
+  var bits = List<Int>()
+  for class in source.class_of { add_field(edit bits, class, source.class_count) }
+  for state in 0..states {
+    for class in 0..source.class_count {
+      step = source.steps[state * source.class_count + class]
+      add_field(edit bits, step.next, states)
+      add_field(edit bits, step.action, actions)
+    }
+
+    add_field(edit bits, source.end_actions[state], actions)
+  }
+
+  var bytes: List<u8> = [0x89, 'S', 'T', 1]
+  for count in [states, actions] {
+    for place in 0..4 { bytes.push(u8(count / 256.pow(place) % 256)) }
+  }
+
+  bytes.push(u8(source.class_count - 1))
+  bytes.grow_by(bits.size.ceil_div(8), 0)
+  for at, bit in bits { bytes[13 + at / 8] += u8(bit << (at % 8)) }
+  for name in source.action_names[1..] { bytes.extend(concat([name, [0]])) }
+  with_checksum(bytes)
+}
+
+// Adds a bit for each binary digit of the highest number that there could be.
+fn add_field(edit bits: List<Int>, number: Int, count: Int) {
+  var weight = 1
+  while weight < count {
+    bits.push(number / weight % 2)
+    weight *= 2
+  }
+}
+
+test "a table with any bytes packs to the documented layout" (seed: u32) {
+  (_, plain) = model.wide_rewrite(seed)
   expect_round_trip(smallest(plain.text()))
 }
 
@@ -75,11 +120,15 @@ fn forged(at: Int, byte: u8) -> List<u8> {
 
 test "a forged file is refused with the reason" {
   expect decode(forged(1, 'P')) fails :not_packed
-  expect decode(forged(3, 2)) fails :unknown_version
+  expect decode(forged(3, each(0, 2))) fails :unknown_version
   expect decode(forged(each(4, 8), 0)) fails :out_of_range
   expect decode(forged(7, 0xff)) fails :too_short
   expect decode(forged(13, each(0b00_01_10_00, 0b00_00_01_00, 0b11_10_01_00))) fails :bad_classes
   expect decode(forged(77, each(0b0011, 0b1100))) fails :out_of_range
+  expect decode(forged(78, 0b10_11_00_10)) fails :out_of_range
+  expect decode(forged(8, 4)) fails :bad_names
+  expect decode(with_checksum(small_bytes() + "z\0".bytes)) fails :bad_names
+  expect decode(with_checksum(small_bytes() + "x\0".bytes)) fails :bad_names
   expect decode(forged(82, 0b100)) fails :bad_padding
   expect decode(forged(83, each('y', '1', 0x1b, 0))) fails :bad_names
   expect decode(forged(each(84, 86), 'z')) fails :bad_names
