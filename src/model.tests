@@ -230,6 +230,17 @@ pub fn first_difference(a: Model, b: Model) -> List<u8>? {
   none
 }
 
+// Lists the states that an input can reach, by their shortest inputs, with lower bytes first.
+pub fn Model.reachable(self) -> List<Int> {
+  var states: List<Int> = [@start], at = 0
+  while states.get(at) is some(state) {
+    for byte in u8(0)..=255 { states.push_unique(@move(state, byte).next) }
+    at += 1
+  }
+
+  states
+}
+
 // Whether no input tells two states of the table apart.
 pub fn Model.are_alike(self, a: Int, b: Int) -> Bool {
   shortest_difference(Model { ..self, start: a }, Model { ..self, start: b }) is none
