@@ -13,12 +13,7 @@ pub fn ByteSet.of_range(low: u8, high: u8) -> ByteSet {
   claim every byte: u8 { result.has(byte) == (low <= byte <= high) }
 
   var set = ByteSet.empty()
-  for byte in Int(low)..Int(high) + 1 {
-    invariant every other: u8 { set.has(other) == (low <= other < byte and other <= high) }
-
-    set.add(u8(byte))
-  }
-
+  for byte in low..=high { set.add(byte) }
   set
 }
 
@@ -130,13 +125,10 @@ pub fn Classes.split_by(edit self, label: fn(u8) -> Int) {
     }
 
     class = u8(numbers.position_or_insert((@class_of[byte], label(u8(byte))), true))
-    spec before = class_of
     prove class == 0 or any lower in 0..byte { class_of[lower] == class - 1 }
     class_of[byte] = class
     prove is_in_order(class_of, byte)
-    prove every done in 0..byte { is_in_order(class_of, done) } by {
-      prove is_in_order(before, done)
-    }
+    prove every done in 0..byte { is_in_order(class_of, done) }
   }
 
   self = Classes { class_of, count: numbers.size }
@@ -155,10 +147,8 @@ pub fn Classes.lowest_bytes(self) -> ByteSet {
       any first: u8 { lowest.has(first) and @class_of[first] == class }
     }
 
-    prove is_in_order(@class_of, byte)
     if @class_of[byte] == seen {
       lowest.add(u8(byte))
-      prove lowest.has(u8(byte))
       seen += 1
     }
   }

@@ -23,8 +23,6 @@ pub fn shows_agreement(both: Joint, links: [Link], limit: Int?) -> Bool {
   if links.any(link => link.parent >= links.size) { return false }
   if root(links, both.left.start, 0) != root(links, both.right_start(), 0) { return false }
   for state in 0..links.size {
-    invariant every done in 0..state { is_justified(both, links, limit, State(done)) }
-
     if not check_link(both, links, limit, State(state)) { return false }
   }
 
@@ -130,7 +128,6 @@ proof fn link_holds(both: Joint, links: [Link], limit: Int?, input: [u8], state:
   decreases input.size * (max_height + 1)
 
   link = links[state]
-  prove is_justified(both, links, limit, state)
   both.one_step(state, input)
   both.one_step(link.parent, input)
   if link.parent != state and not input.is_empty() {

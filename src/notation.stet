@@ -312,10 +312,6 @@ fn Draft.mentioned_states(self) -> List<State> {
 
   var states = List<State>()
   for name, mention in @mentions {
-    invariant every id, state in states {
-      state < @state_names.size and @state_names[state] == @mentions.key_at(id)
-    }
-
     state = mention.declared_as
       else fail Mistake { line: mention.first_line, message: "there's no state named {name}" }
     states.push(state)
@@ -330,8 +326,6 @@ fn classes_of(sets: Set<ByteSet>) -> Classes {
 
   var classes = Classes.new()
   for at in 0..sets.size {
-    invariant every done in 0..at { has_whole_classes(sets.key_at(done), classes) }
-
     set = sets.key_at(at)
     if classes.count < 256 { classes.split_by(byte => Int(set.has(byte))) }
   }
@@ -364,16 +358,12 @@ fn Draft.lay_out(self, classes: Classes, states: [State]) -> List<Step> {
   var steps = List.filled(@state_names.size * classes.count, Step { next: 0, action: no_action })
   lowest_bytes = classes.lowest_bytes()
   for at, rule in @rules {
-    invariant every step in steps {
-      step.next < @state_names.size and step.action < @action_names.size
-    }
-
+    // A rule can't undo an earlier one, since they would have to share a class, and so a byte.
     invariant every done in 0..at {
       is_laid_out(@rules[done], @used_sets, classes, states, steps)
     }
 
     step = Step { next: states[rule.next], action: rule.action }
-    spec before = steps
     fill_row(edit steps, rule.state, @used_sets.key_at(rule.bytes), classes, lowest_bytes, step)
   }
 
@@ -430,10 +420,6 @@ fn fill_row(
       } else {
         steps[at] == step or left.has(other) or not lowest_bytes.has(other)
       }
-    }
-
-    invariant every at in 0..steps.size {
-      steps[at] == (old steps)[at] or (first <= at < first + classes.count and steps[at] == step)
     }
 
     steps[Int(state) * classes.count + classes.class_of[byte]] = step

@@ -36,11 +36,7 @@ fn parting_offset(input: [u8], left: Table, right: Table) -> Size {
 
   prove every at in 0..input.size - 1 { left.actions(input)[at] == right.actions(input)[at] } by {
     spec shorter = input[..input.size - 1]
-    prove left.actions(shorter) == right.actions(shorter)
-    prove shorter[..at] == input[..at]
-    left.action_at(input, at)
     left.action_at(shorter, at)
-    right.action_at(input, at)
     right.action_at(shorter, at)
   }
 

@@ -114,9 +114,6 @@ pub fn Table.scan(self, from: State, chunk: [u8], edit steps: [Step]) -> State {
   var state = from
   for at, byte in chunk {
     invariant state == @state_after(from, chunk[..at])
-    invariant every done in 0..at {
-      steps[done] == @step(@state_after(from, chunk[..done]), chunk[done])
-    }
 
     invariant every rest: [u8] {
       @actions_from(from, chunk + rest)

@@ -44,12 +44,13 @@ pub fn Tracer.feed(edit self, part: [u8], edit out: Text) {
     spec done = part[..part.size - rest.size]
 
     invariant rest.size <= part.size and rest == part[part.size - rest.size..]
+
+    // It's as if the chunks so far had been traced as one.
     invariant out.bytes == old out.bytes + lines(@source, @style, old @offset, old @state, done)
     invariant @offset == old @offset + done.size and @state == @source.state_after(old @state, done)
 
     count = min(size - @offset % size, rest.size)
     proof cuts_do_not_matter(@source, @style, old @offset, old @state, done, rest[..count])
-    prove done + rest[..count] == part[..done.size + count]
     @scan(rest[..count], edit out)
     rest = rest[count..]
   }
