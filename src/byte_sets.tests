@@ -13,6 +13,7 @@ fn ByteSet.list(self) -> List<u8> {
 test "sets agree with plain lists" (a: List<u8>, b: List<u8>) {
   all = List.filled_by(256, i => u8(i))
   expect set_of(a).list() == all.filter(byte => a.has(byte))
+  expect all.all(byte => set_of(a).has(byte) == a.has(byte))
   expect set_of(a).count() == Set.of(a).size
   expect set_of(a).is_empty() == a.is_empty()
   expect set_of(a).complement().list() == all.filter(byte => not a.has(byte))

@@ -241,6 +241,10 @@ fn Draft.read_target(edit self, edit line: Line) -> (MentionId, Action) {
 
 fn Draft.read_mention(edit self, edit line: Line) -> MentionId {
   claim if succeeds { result < @mentions.size }
+  claim if succeeds {
+    any Line.name returned name { name == @mentions.key_at(result) }
+  }
+
   claim @mentions.size >= (old @mentions).size
 
   name = line.name() else fail line.expected("a state's name")
@@ -249,6 +253,9 @@ fn Draft.read_mention(edit self, edit line: Line) -> MentionId {
 
 fn Draft.read_action(edit self, edit line: Line) -> Action? {
   claim if result is some(action) { action < @action_names.size }
+  claim if result is some(action) {
+    any Line.name returned name { name == @action_names.key_at(action) }
+  }
 
   name = try line.name()
   @action_names.add(name)

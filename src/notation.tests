@@ -62,6 +62,14 @@ test "a file from a Windows editor reads the same" {
   expect parse(concat([byte_order_mark, numbers.replace("\n", "\r\n")])) == parse(numbers)
 }
 
+test "long names are kept whole" {
+  long = "n".repeat(300)
+  read = parse(
+    "start {long}1\nstate {long}1\nelse -> {long}2 {long}1\nstate {long}2\nelse -> {long}1 {long}2"
+  )
+  expect read.describe(0, 0) == "{long}2/{long}1" and read.describe(1, 0) == "{long}1/{long}2"
+}
+
 test "keywords can name states and actions" {
   read = parse("start end\nstate end\nelse -> end start\nend end")
   expect read.describe(0, 0) == "end/start" and read.action_names[read.end_actions[0]] == "end"

@@ -124,6 +124,7 @@ test "a forged file is refused with the reason" {
   expect decode(forged(each(4, 8), 0)) fails :out_of_range
   expect decode(forged(7, 0xff)) fails :too_short
   expect decode(forged(13, each(0b00_01_10_00, 0b00_00_01_00, 0b11_10_01_00))) fails :bad_classes
+  expect decode(forged(13, 0b10_01_10_00)) fails :bad_classes
   expect decode(forged(77, each(0b0011, 0b1100))) fails :out_of_range
   expect decode(forged(78, 0b10_11_00_10)) fails :out_of_range
   expect decode(forged(8, 4)) fails :bad_names

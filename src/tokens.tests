@@ -35,6 +35,30 @@ test "a badly written byte is refused" {
   expect outcome("97") == `expected the end of the line, but found "97"`
 }
 
+test "a name has just letters, digits and underscores" {
+  byte = u8(each(0..256))
+  can_start = "abcdefghijklmnopqrstuvwxyzABCDEFGHIJKLMNOPQRSTUVWXYZ_".bytes.has(byte)
+  expect is_name([byte]) == can_start
+  expect is_name(['a', byte]) == (can_start or "0123456789".bytes.has(byte))
+}
+
+test "only printable ASCII is quoted as itself, in reading and in writing" {
+  byte = u8(each(0..256))
+  is_plain = 0x20 <= byte <= 0x7e and byte != '\'' and byte != '\\'
+  quoted: [u8] = ['\'', byte, '\'']
+  var line = Line.new(1, quoted)
+  if is_plain {
+    expect line.bytes() == ByteSet.of_range(byte, byte)
+  } else {
+    expect line.bytes() fails _
+  }
+
+  expect (spelling.of_byte(byte).bytes == quoted) == is_plain
+  expect (spelling.of_byte(byte) + spelling.of_bytes([byte])).bytes.all(
+    shown => 0x20 <= shown <= 0x7e
+  )
+}
+
 test "a keyword is a whole word" {
   var line = Line.new(1, "ending end->x")
   expect not line.eat_keyword("end") and line.name() == "ending"

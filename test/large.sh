@@ -53,6 +53,28 @@ expect_same "$(grep -c '^state' shrunk)" 2003
 "$PROGRAM" pack shrunk --out b 2> summary
 cmp a b
 
+# More states and actions than 16 bits can number, and each state has its own actions and bytes.
+awk 'BEGIN {
+  print "start s0"
+  for (i = 0; i < 70000; i++) {
+    printf "state s%d\n0x%02x -> s%d a%d\n", i, i % 7 + 1, i, i
+    printf "0x08 -> s%d\nelse -> s%d\nend e%d\n", (i + 1) % 70000, (i + 1) % 70000, i
+  }
+}' > named
+"$PROGRAM" shrink named > shrunk
+"$PROGRAM" pack shrunk --out a 2> summary
+expect_same "$(cut -d ' ' -f 2-12 summary)" \
+  "70,000 states into 70,000 (0 merged, 0 unreachable) and 8 byte"
+sed 's/ a69999$/ a4463/' named > renamed
+code=0
+"$PROGRAM" compare a renamed --out shown > out || code=$?
+expect_same "$code" 1
+expect_same "$(tail -n 3 out)" "on its last byte, 0x07:
+  a: state s69999 gives a69999
+  renamed: state s69999 gives a4463"
+expect_same "$("$PROGRAM" trace named shown --actions)" "69999 0x07 a69999
+70000 end e69999"
+
 # A sample streams through a pipe, whose reads don't line up with the chunks.
 head -c 99999999 /dev/zero | "$PROGRAM" trace packed --actions --chunk 1000003 > out
 expect_same "$(grep -c '^# chunk' out)" 100
