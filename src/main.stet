@@ -183,7 +183,11 @@ fn load(file: cli.File) -> Table {
 }
 
 // Fails if the text can't be written, so that a lost verdict is never taken for one.
-fn print(text: Str) { io.with_stdout(add => add(text)) }
+fn print(text: Str) {
+  claim if succeeds { io.printed() == text.bytes }
+
+  io.with_stdout(add => add(text))
+}
 
 fn save(file: cli.File, bytes: [u8]) { io.save_or_print(file.path(), add => add(bytes)) }
 
