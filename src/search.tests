@@ -39,6 +39,7 @@ test "of several bytes that show a difference, the one that ranks first is shown
   var text = "{quiet}"
   for byte in model.ranked_bytes[first..] { text.add(";0x{byte.hex(2)} -> a x") }
   expect difference(quiet, text) == [model.ranked_bytes[first]]
+  expect difference(text, quiet) == [model.ranked_bytes[first]]
 }
 
 test "the search agrees with one that visits every pair" {

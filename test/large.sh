@@ -75,6 +75,19 @@ expect_same "$(tail -n 3 out)" "on its last byte, 0x07:
 expect_same "$("$PROGRAM" trace named shown --actions)" "69999 0x07 a69999
 70000 end e69999"
 
+# The leaves of this tree differ only in their actions, and only the last has a use for 0x09.
+awk 'BEGIN {
+  print "start s0"
+  for (i = 0; i < 100001; i++) {
+    printf "state s%d\nelse -> s0 a%d\n", i, i
+    if (i < 25000) for (b = 1; b <= 4; b++) printf "0x%02x -> s%d\n", b, i * 4 + b
+  }
+  print "0x09 -> s1 a100000"
+}' > tree
+"$PROGRAM" pack tree --out a 2> summary
+expect_same "$(cut -d ' ' -f 2-12 summary)" \
+  "100,001 states into 100,001 (0 merged, 0 unreachable) and 6 byte"
+
 # A sample streams through a pipe, whose reads don't line up with the chunks.
 head -c 99999999 /dev/zero | "$PROGRAM" trace packed --actions --chunk 1000003 > out
 expect_same "$(grep -c '^# chunk' out)" 100
