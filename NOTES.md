@@ -26,10 +26,12 @@
 - `--out` is refused if it names a table that the command reads. A file is replaced whole or not at all.
 - `pack` prints its summary on standard error, so that `--out /dev/stdout` works.
 - Output that can't be written exits with 2, but a closed pipe ends the command with 141.
-- A merged state keeps the name of the member that the shortest input reaches. `shrink` lists states
-  breadth first, and doesn't keep the source's comments or named sets.
+- A merged state keeps the name of the member that the shortest input reaches, with ties going to lower
+  bytes. `shrink` lists states in that order, and doesn't keep the source's comments or named sets.
 - A packed table has no names for its states. They read back as s0, s1 and so on, in `shrink`'s order.
 - A file is read as a packed table if its first byte is 0x89, whatever its name.
 - Only a table's first mistake is reported. Unreachable states have to be free of mistakes too.
+- Two rules for one byte clash even if they agree, but one rule may list a byte twice.
+- `start` and `set` lines may come anywhere, even among a state's rules.
 - A set can't be named `start`, `set`, `state`, `else` or `end`, but a state or an action can.
 - Lines may end in LF or CR LF, a byte-order mark is skipped, and a comment may hold any bytes.

@@ -72,15 +72,34 @@ failed, the command would panic and exit with 101.
 - A packed or shrunk table, read back from its finished bytes, behaves like its source and has no more
   states.
 
-**Proved:** scanning one chunk and going on from the state that it leaves gives the same actions as
-running the whole input.
+**Proved** for all inputs, with where each proof stops:
+- **Verdicts.** `compare` ends with 0 only after printing that the two files' tables are equivalent, and
+  with 1 only after printing the report of a checked difference. `shrink` prints, and `pack` saves,
+  only a checked table. Passing the command line on to them, and writing the saved bytes, is only tested.
+- **Reports.** The states and actions that are looked up for a report are the ones where the tables
+  first part. Putting them into words is only tested.
+- **Reading.** No file's contents can make either reader panic or loop forever, though a large table can
+  still run out of memory.
+- **Gaps and clashes.** If a text is accepted, the rules that were read from it give each state exactly
+  one step for every byte, and the table has that step. A rule has all of the bytes of the ranges,
+  strings and sets that were read for it, and no others. Turning a line's characters into those parts,
+  and passing them on to make a rule, is only tested.
+- **Traces.** The tracer writes the lines that the table's steps call for, and feeding it a sample in
+  parts gives the same text as feeding it whole. Scanning in chunks gives the actions of the whole
+  input. The spelling of a byte, and the loop that reads the sample and prints, are only tested.
+- **`--out`.** Nothing is saved until the system has said that the file isn't any of the tables that
+  were read. Another program could still move a table there afterward.
 
-All of that is about tables as they were read. **Only tested,** mostly against a plain model on random
-tables:
-- reading the notation, the packed layout, and refusing gaps, clashes and damage without a crash;
-- that the checks above always pass, so that there's always an answer;
-- that a shrunk table has the fewest states and byte classes, and that equivalent tables pack alike;
-- cutting a sample into chunks, and the text of traces and reports.
+The checks and proofs are about tables as they were read. **Only tested,** mostly against a plain model
+on random tables, some with rules for any of the 256 bytes:
+- that each table is read as it was written, and that a good one is never refused. The tests write random
+  tables in all of the ways that the notation allows, and pack them with a second, plain writer;
+- that a damaged packed table is refused, and the message and line for each mistake;
+- that the checks above always pass and nothing else panics, so that there's always an answer;
+- which of several shortest inputs is shown;
+- that a shrunk table has the fewest states and byte classes, its names and comments, and that equivalent
+  tables pack alike;
+- that a file is replaced whole or not at all, and the exit codes for trouble.
 
 Comparing and shrinking take close to linear time. On one core, two random tables of 1,000,000 and
 250,000 states (120 MB of text) were compared in 6 s and 600 MB, mostly spent reading them. A trace takes
