@@ -57,29 +57,36 @@ pub fn ByteSet.complement(self) -> ByteSet {
   set
 }
 
-// Removes the lowest byte, and returns it.
-pub fn ByteSet.take_lowest(edit self) -> u8? {
-  claim if result is some(lowest) { (old self).has(lowest) } else { @is_empty() }
+// Removes the lowest of the bytes in one quarter of the 256, and returns it. A loop that empties
+// one quarter at a time can keep it in a register.
+pub fn ByteSet.take_lowest(edit self, quarter: Int) -> u8? {
+  require 0 <= quarter < 4
+  claim if result is some(lowest) {
+    (old self).has(lowest)
+  } else {
+    every byte: u8 {
+      if @has(byte) { byte / 64 != quarter }
+    }
+  }
+
   claim every byte: u8 { @has(byte) == ((old self).has(byte) and result != byte) }
   claim if result is not none { @count() < (old self).count() }
 
-  for i in 0..4 {
-    word = @words[i]
-    if word == 0 { continue }
-    @words[i] = word & (word - 1)
-    return u8(i * 64 + word.trailing_zeros())
-  }
-
-  none
+  word = @words[quarter]
+  if word == 0 { return none }
+  @words[quarter] = word & (word - 1)
+  u8(quarter * 64 + word.trailing_zeros())
 }
 
 // Visits the bytes in ascending order.
 pub fn ByteSet.each(self, visit: fn(u8)) {
   var left = self
-  while left.take_lowest() is some(byte) {
-    decreases left.count()
+  for quarter in 0..4 {
+    while left.take_lowest(quarter) is some(byte) {
+      decreases left.count()
 
-    visit(byte)
+      visit(byte)
+    }
   }
 }
 

@@ -414,21 +414,47 @@ fn fill_row(
   }
 
   var left = bytes.intersection(lowest_bytes)
-  while left.take_lowest() is some(byte) {
-    decreases left.count()
+  spec wanted = left
+  for quarter in 0..4 {
     invariant every other: u8 {
-      if left.has(other) { bytes.has(other) }
+      if left.has(other) { wanted.has(other) and other / 64 >= quarter }
     }
 
-    invariant every other: u8 {
-      at = first + classes.class_of[other]
-      if not bytes.has(other) {
-        steps[at] == (old steps)[at]
-      } else {
-        steps[at] == step or left.has(other) or not lowest_bytes.has(other)
+    invariant is_filled(old steps, steps, first, classes, wanted, left, step)
+
+    while left.take_lowest(quarter) is some(byte) {
+      decreases left.count()
+      invariant every other: u8 {
+        if left.has(other) { wanted.has(other) and other / 64 >= quarter }
       }
-    }
 
-    steps[Int(state) * classes.count + classes.class_of[byte]] = step
+      invariant is_filled(old steps, steps, first, classes, wanted, left, step)
+
+      steps[Int(state) * classes.count + classes.class_of[byte]] = step
+    }
   }
+}
+
+// Whether the row at `first` has the step for each wanted byte that isn't left, and has changed
+// only for wanted bytes.
+spec fn is_filled(
+  before: [Step],
+  steps: [Step],
+  first: Int,
+  classes: Classes,
+  wanted: ByteSet,
+  left: ByteSet,
+  step: Step,
+) -> Bool {
+  steps.size == before.size
+    and (every byte: u8 {
+      if wanted.has(byte) and not left.has(byte) {
+        steps.get(first + classes.class_of[byte]) == step
+      }
+    })
+    and every at in 0..steps.size {
+      steps[at] == before[at]
+        or (steps[at] == step
+          and any byte: u8 { wanted.has(byte) and at == first + classes.class_of[byte] })
+    }
 }
