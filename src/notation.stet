@@ -416,12 +416,6 @@ fn fill_row(
   var left = bytes.intersection(lowest_bytes)
   spec wanted = left
   for quarter in 0..4 {
-    invariant every other: u8 {
-      if left.has(other) { wanted.has(other) and other / 64 >= quarter }
-    }
-
-    invariant is_filled(old steps, steps, first, classes, wanted, left, step)
-
     while left.take_lowest(quarter) is some(byte) {
       decreases left.count()
       invariant every other: u8 {
