@@ -77,6 +77,11 @@ expect_exit 2 "$PROGRAM" pack quotes --out missing/packed
 "$PROGRAM" pack quotes --out /dev/stdout 2> err | cmp - packed
 expect_text err 'packed 2 states into 2'
 
+# So can the input that shows a difference, straight into a trace.
+"$PROGRAM" compare quotes lax --out /dev/stdout 2> err | "$PROGRAM" trace quotes > piped
+"$PROGRAM" trace quotes shown | cmp - piped
+expect_text err 'different: '
+
 expect_exit 2 "$PROGRAM" trace missing sample
 expect_text err 'no such file or folder'
 
