@@ -24,8 +24,9 @@
   A–Z, 0–9, punctuation by value, space, LF, tab, CR, and then the rest by value.
 - `compare --out` leaves its file alone when the tables are equivalent.
 - `--out` is refused if it names a table that the command reads. A file is replaced whole or not at all.
-- `pack` prints its summary on standard error, so that `--out /dev/stdout` works.
-- Output that can't be written exits with 2, but a closed pipe ends the command with 141.
+- `compare` prints its verdict on standard output, and `pack` its summary on standard error. If `--out`
+  leads to the same pipe or file, they use the other stream, so that it gets only the saved bytes.
+- Output that can't be written ends a command with 2, but a closed pipe on standard output ends it with 141.
 - A merged state keeps the name of the member that the shortest input reaches, with ties going to lower
   bytes. `shrink` lists states in that order, and doesn't keep the source's comments or named sets.
 - A packed table has no names for its states. They read back as s0, s1 and so on, in `shrink`'s order.

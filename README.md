@@ -8,7 +8,8 @@ Build it with `stet build -o tmp/scantab`, and put that file on your PATH.
 ## Commands
 
 **compare** shows what a change really does. It exits with 0 for equivalent tables and 1 for different
-ones. `--out FILE` saves the input that shows a difference, ready to be traced.
+ones. `--out FILE` saves the input that shows a difference, ready to be traced. With `--out /dev/stdout`
+it can be piped into `trace`, and the verdict goes to standard error.
 
     $ scantab compare examples/numbers.table examples/tuned.table
     equivalent: the actions match on every input, including at its end

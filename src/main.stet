@@ -2,6 +2,7 @@
 import cli
 import io
 import system
+import unix
 import ./notation
 import ./outputs
 import ./packed
@@ -42,6 +43,8 @@ Trace is cli.Cli { sample as "SAMPLE" }
 
 // Something that stops a command, with the message for the user.
 type Trouble { message: Text }
+
+type Stream = output | error
 
 // These are the codes that diff uses.
 const exit_different: u8 = 1
@@ -84,13 +87,13 @@ fn run_compare(left_file: cli.File, right_file: cli.File, options: Compare) -> u
       first == left_file and any load(second) returned right {
         second == right_file
           and if result == 0 {
-            verdicts.behave_alike(left, right) and print(reports.equivalent) returned _
+            verdicts.behave_alike(left, right) and print(_, reports.equivalent) returned _
           } else {
             result == 1 and any reports.difference(input, _, a, _, b) returned report {
               a == left
                 and b == right
                 and verdicts.is_shortest_difference(left, right, input)
-                and print(report) returned _
+                and print(_, report) returned _
                 and if options.out is some(out) { save(out, input) returned _ }
             }
           }
@@ -99,33 +102,40 @@ fn run_compare(left_file: cli.File, right_file: cli.File, options: Compare) -> u
   }
 
   claim print.calls.size <= 1 and save.calls.size <= 1
+  claim before print(stream, _) { stream == :output or leads_to(_, :output) returned true }
 
   left = load(left_file)
   right = load(right_file)
   if options.out is some(out) { refuse_to_overwrite(out, [left_file, right_file]) }
+  stream: Stream = if options.out is some(out) and leads_to(out, :output) {
+    :error
+  } else {
+    :output
+  }
+
   match verdicts.compare(left, right) {
     :equivalent => {
-      print(reports.equivalent)
+      print(stream, reports.equivalent)
       0
     }
     :different(input) => {
       if options.out is some(out) { save(out, input) }
-      print(reports.difference(input, left_file.text(), left, right_file.text(), right))
+      print(stream, reports.difference(input, left_file.text(), left, right_file.text(), right))
       exit_different
     }
   }
 }
 
 fn run_shrink(file: cli.File) -> u8 {
-  claim before print(text) {
+  claim before print(_, text) {
     any load(named) returned source {
       named == file and outputs.is_faithful(source, notation.parse(text))
     }
   }
 
-  claim if succeeds { print returned _ }
+  claim if succeeds { print(:output, _) returned _ }
 
-  print(outputs.shrunk_text(load(file)))
+  print(:output, outputs.shrunk_text(load(file)))
   0
 }
 
@@ -140,12 +150,13 @@ fn run_pack(file: cli.File, options: Pack) -> u8 {
 
   source = load(file)
   refuse_to_overwrite(options.out, [file])
+  is_stderr_taken = leads_to(options.out, :error)
   shrunk = shrinking.shrink(source)
   bytes = outputs.packed_bytes(source, shrunk)
   save(options.out, bytes)
 
-  // This goes to standard error, since the table itself may be going to standard output.
-  io.print_error(reports.packing(shrunk, bytes.size))
+  summary = reports.packing(shrunk, bytes.size)
+  if is_stderr_taken { print(:output, "{summary}\n") } else { io.print_error(summary) }
   0
 }
 
@@ -183,10 +194,28 @@ fn load(file: cli.File) -> Table {
 }
 
 // Fails if the text can't be written, so that a lost verdict is never taken for one.
-fn print(text: Str) {
-  claim if succeeds { io.printed() == text.bytes }
+fn print(stream: Stream, text: Str) {
+  claim if succeeds {
+    match stream {
+      :output => io.printed() == text.bytes
+      :error => Stderr.write(text.bytes) returned :done
+    }
+  }
 
-  io.with_stdout(add => add(text))
+  match stream {
+    :output => io.with_stdout(add => add(text))
+    :error => if Stderr.write(text) is :failed(reason) { fail io.error("/dev/stderr", reason) }
+  }
+}
+
+// Whether words on this stream would be mixed into the saved bytes, or be lost when they're saved.
+// Ask before saving, which replaces the file. A terminal or /dev/null keeps nothing to spoil.
+fn leads_to(out: cli.File, stream: Stream) -> Bool {
+  if io.stat(out.path())?.kind == :char_device { return false }
+  match stream {
+    :output => io.is_same_file(out.path(), "/dev/stdout")
+    :error => io.is_same_file(out.path(), "/dev/stderr")
+  }
 }
 
 fn save(file: cli.File, bytes: [u8]) { io.save_or_print(file.path(), add => add(bytes)) }
