@@ -133,6 +133,8 @@ fn Draft.read_named_set(edit self, edit line: Line) {
 }
 
 fn Draft.open_state(edit self, edit line: Line) {
+  claim if succeeds { @open is some(open) and open.otherwise is none }
+
   @close_state()
   id = @read_mention(edit line)
   name = @mentions.key_at(id)
@@ -151,6 +153,11 @@ fn Draft.open_state(edit self, edit line: Line) {
 fn Draft.close_state(edit self) {
   claim if succeeds { @open is none }
 
+  // A gap is never guessed at: only the state's own `else` can fill it.
+  claim before Draft.add_rule(_, _, _, target) {
+    (old @open) is some(open) and open.otherwise == target
+  }
+
   open = @open else return
   left = open.covered.complement()
   if not left.is_empty() {
@@ -166,6 +173,24 @@ fn Draft.close_state(edit self) {
 }
 
 fn Draft.read_rule(edit self, edit line: Line) {
+  // A clash is never settled by dropping bytes or a line: all that was read becomes a rule.
+  claim if succeeds {
+    after Draft.read_bytes returned bytes {
+      any Draft.read_target returned target { Draft.add_rule(_, _, bytes, target) returned _ }
+    }
+  }
+
+  // Only an `else` line changes what will fill the gaps, and a state has at most one.
+  claim if succeeds {
+    (old @open) is some(was)
+      and @open is some(now)
+      and if now.otherwise != was.otherwise {
+        was.otherwise is none
+          and Line.eat_keyword(_, "else") returned true
+          and any Draft.read_target returned target { now.otherwise == target }
+      }
+  }
+
   open = @open else fail line.expected("`start`, `set` or `state`")
   if line.eat_keyword("end") {
     if @end_actions[open.state] != no_action { fail line.mistake("the state already has an `end`") }
