@@ -89,9 +89,9 @@ fn run_compare(left_file: cli.File, right_file: cli.File, options: Compare) -> u
           and if result == 0 {
             verdicts.behave_alike(left, right) and print(_, reports.equivalent) returned _
           } else {
-            result == 1 and any reports.difference(input, _, a, _, b) returned report {
-              a == left
-                and b == right
+            result == 1 and any reports.difference(input, a_name, a, b_name, b) returned report {
+              (a_name == left_file.text() and a == left)
+                and (b_name == right_file.text() and b == right)
                 and verdicts.is_shortest_difference(left, right, input)
                 and print(_, report) returned _
                 and if options.out is some(out) { save(out, input) returned _ }

@@ -14,6 +14,13 @@ type Reaction { state: Text, action: Text }
 pub fn difference(input: [u8], left_name: Str, left: Table, right_name: Str, right: Table) -> Text {
   proved require verdicts.is_shortest_difference(left, right, input)
 
+  // Each name goes with what its own table does where the two part.
+  claim any parting_offset(shown, a, b) returned at {
+    (shown == input and a == left and b == right)
+      and has_side(left_name, left, input, at)
+      and has_side(right_name, right, input, at)
+  }
+
   size = input.size.with_noun("byte", "bytes")
   var text = "different: a shortest input that shows it is {spelling.of_bytes(input)} ({size})\n"
   at = parting_offset(input, left, right)
@@ -24,6 +31,13 @@ pub fn difference(input: [u8], left_name: Str, left: Table, right_name: Str, rig
   }
 
   "{text}{side(left_name, reaction(left, input, at))}{side(right_name, reaction(right, input, at))}"
+}
+
+// Whether a line was written that gives this name to the table's reaction at this offset.
+spec fn has_side(name: Str, source: Table, input: [u8], at: Size) -> Bool {
+  any reaction(asked, fed, offset) returned given {
+    asked == source and fed == input and offset == at and side(name, given) called
+  }
 }
 
 // Returns where the tables' actions first differ. Since they agree on every shorter input, that's
