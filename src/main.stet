@@ -181,6 +181,15 @@ fn run_trace(file: cli.File, options: Trace) -> u8 {
 
 // Reads a table in either form. The file may be a pipe, as in `<(git show main:json.table)`.
 fn load(file: cli.File) -> Table {
+  // The table is read from all of this file's bytes.
+  claim before io.reader(path) { path == file.path() }
+  claim if succeeds {
+    any io.Reader.read_all returned whole {
+      result
+        == if packed.looks_packed(whole) { packed.decode(whole) } else { notation.parse(whole) }
+    }
+  }
+
   contents = io.reader(file.path()).read_all()
   if packed.looks_packed(contents) {
     return packed.decode(contents) catch damage {
