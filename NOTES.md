@@ -8,6 +8,16 @@
   is two bytes long, and so is one on its `b`.
 - **Does any action stop the scanner?** We say no, not even one named `error`. A table that gives up
   goes to a state that it never leaves.
+- **Should a lone CR in a comment be refused?** We say no. But some editors show it as a new line, so a
+  rule after it looks live and is ignored, and `compare` can call that table unchanged. Refusing it
+  would close that way of misleading a reviewer.
+- **Must a text that's cut short be noticed?** We say no, since the notation has no closing line. If it
+  loses only the last state's `end`, it's read as another good table. A packed table has a checksum.
+- **Does "compact" mean smaller than the text?** We say no. Every state has a step for every class, so a
+  scanner can index it. A 135-state keyword table is 5,764 bytes of text and packs to 6,716, and sparse
+  tables with 256 classes grow about 15 times. Storing only the exceptions would be smaller but slower.
+- **May a table and its sample both come from standard input?** We say yes. So
+  `cat table | scantab trace /dev/stdin` traces an empty sample without a warning. It could be refused.
 
 ## Rules that must always hold
 1. If I'm told that two tables are equivalent, they give the same actions on every input, including
@@ -32,6 +42,7 @@
 - A packed table has no names for its states. They read back as s0, s1 and so on, in `shrink`'s order.
 - A file is read as a packed table if its first byte is 0x89, whatever its name.
 - Only a table's first mistake is reported. Unreachable states have to be free of mistakes too.
+- A mistake's message quotes the whole word that was found, however long it is.
 - Two rules for one byte clash even if they agree, but one rule may list a byte twice.
 - `start` and `set` lines may come anywhere, even among a state's rules.
 - A set can't be named `start`, `set`, `state`, `else` or `end`, but a state or an action can.

@@ -42,7 +42,7 @@ action. `--chunk N` cuts the sample into chunks of N bytes, and `--actions` prin
     2 '5' point -> fraction
     3 end fraction emit_float
 
-A bad table, file or option exits with 2.
+A bad table, file or option exits with 2, and running out of memory with 102.
 
 ## The notation
 
@@ -76,15 +76,17 @@ failed, the command would panic and exit with 101.
 **Proved** for all inputs, with where each proof stops:
 - **Verdicts.** `compare` ends with 0 only after printing that the two files' tables are equivalent, and
   with 1 only after printing the report of a checked difference. `shrink` prints, and `pack` saves,
-  only a checked table. Passing the command line on to them, and writing the saved bytes, is only tested.
+  only a checked table. Each table is read from all of its file. Passing the command line on to the
+  commands, and writing the saved bytes, is only tested.
 - **Reports.** The states and actions that are looked up for a report are the ones where the tables
-  first part. Putting them into words is only tested.
+  first part, each paired with its own file's name. Putting them into words is only tested.
 - **Reading.** No file's contents can make either reader panic or loop forever, though a large table can
   still run out of memory.
 - **Gaps and clashes.** If a text is accepted, the rules that were read from it give each state exactly
   one step for every byte, and the table has that step. A rule has all of the bytes of the ranges,
-  strings and sets that were read for it, and no others. Turning a line's characters into those parts,
-  and passing them on to make a rule, is only tested.
+  strings and sets that were read for it, and no others, and only a state's own `else` fills its gaps.
+  Going through the lines, turning their characters into those parts, and reading `start`, `set` and
+  `end` lines, is only tested.
 - **Traces.** The tracer writes the lines that the table's steps call for, and feeding it a sample in
   parts gives the same text as feeding it whole. Scanning in chunks gives the actions of the whole
   input. The spelling of a byte, and the loop that reads the sample and prints, are only tested.
@@ -100,8 +102,11 @@ on random tables, some with rules for any of the 256 bytes:
 - which of several shortest inputs is shown;
 - that a shrunk table has the fewest states and byte classes, its names and comments, and that equivalent
   tables pack alike;
-- that a file is replaced whole or not at all, and the exit codes for trouble.
+- that a file is replaced whole or not at all, that no verdict or summary is mixed into it, and the exit
+  codes for trouble.
 
-Comparing and shrinking take close to linear time. On one core, two random tables of 1,000,000 and
-250,000 states (120 MB of text) were compared in 6 s and 600 MB, mostly spent reading them. A trace takes
-the same memory for any size of sample, and with `--actions` ran at 170 MB/s.
+Comparing and shrinking take time and memory that are close to linear in states × byte classes. On one
+core, two random tables of 1,000,000 and 250,000 states (120 MB of text) were compared in 6 s and 600 MB,
+mostly spent reading them. With all 256 classes, a table of 1,000,000 states (40 MB of text) took 4 GB to
+compare with itself, and 7 GB to pack. A trace holds the lines for at most 64 KB of its sample at a time,
+and with `--actions` ran at 170 MB/s.
