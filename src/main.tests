@@ -194,6 +194,7 @@ test "every command refuses a bad table, and prints and saves nothing" with scen
       ("".bytes, ":1: the table has no `start` line"),
       ("start a\nstate a\n0x00..0xfe -> a".bytes, ":2: state a has no rule for 0xff"),
       ("state a\n0x80 -> a\n0x80 -> a".bytes, ":3: the state already has a rule for 0x80"),
+      ("start a\nstate a\nelse -> a #\rend x".bytes, ":3: a comment can't hold a line break"),
       ([u8(0x89)][..], ": can't read this packed table: it's cut short"),
     )
     write_file("bad", contents)
@@ -209,6 +210,24 @@ test "every command refuses a bad table, and prints and saves nothing" with scen
     }
 
     expect read_file_bytes("saved") is none
+  })
+}
+
+test "a comment can't hide a rule" with scenarios {
+  with_tool(() => {
+    write_file("old.table", "start s\nstate s\n  else -> s\n")
+    write_file("new.table", "start s\nstate s  # no change\r  ';' -> s split\n  else -> s\n")
+    expect run_command("compare old.table new.table")
+      == refuses("new.table:2: a comment can't hold a line break")
+
+    write_file("new.table", "start s\nstate s\n  else -> s\n  # at last\u{2028}  end finish\n")
+    expect run_command("shrink new.table")
+      == refuses("new.table:4: a comment can't hold a line break")
+
+    // In UTF-8, Å ends as U+0085 does, and … starts as U+2028 does.
+    write_file("new.table", "start s # Å …\tand \\r\r\nstate s #\r\n  else -> s # last\r")
+    expect run_command("compare old.table new.table")
+      == prints(0, ["equivalent: the actions match on every input, including at its end"])
   })
 }
 
