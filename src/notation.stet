@@ -95,6 +95,13 @@ pub fn parse(text: [u8]) -> Table fails Mistake {
   claim never panics
   claim terminates
 
+  // No line of an accepted table can be shown as two.
+  claim if succeeds {
+    every line in (text.strip_prefix(byte_order_mark) else text).split('\n').remaining() {
+      tokens.is_one_line(line.strip_suffix("\r") else line)
+    }
+  }
+
   var draft = Draft {}, number = 0
   for bytes in (text.strip_prefix(byte_order_mark) else text).split('\n') {
     number += 1

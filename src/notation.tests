@@ -75,11 +75,13 @@ test "keywords can name states and actions" {
   expect read.describe(0, 0) == "end/start" and read.action_names[read.end_actions[0]] == "end"
 }
 
-// Each semicolon stands for a new line.
-fn mistake_in(text: Str) -> Text {
-  _ = parse(text.replace(";", "\n")) catch mistake { return "{mistake.line}: {mistake.message}" }
+fn mistake_in_bytes(text: [u8]) -> Text {
+  _ = parse(text) catch mistake { return "{mistake.line}: {mistake.message}" }
   "none"
 }
+
+// Each semicolon stands for a new line.
+fn mistake_in(text: Str) -> Text { mistake_in_bytes(text.replace(";", "\n")) }
 
 test "a gap is refused" {
   expect mistake_in("") == "1: the table has no `start` line"
@@ -170,6 +172,50 @@ test "a clash in any state of a random table is refused at its later line" (seed
   entries.insert(second, again)
   expect mistake_on(outline.write(edit rng), state)
     == (max(first + 1, second) + 1, "the state already has {what}")
+}
+
+test "a line break in any comment of a random table is refused at its line" (seed: u32) {
+  var rng = random.new(seed)
+  page = outlines.of_model(model.wide_model(edit rng), edit rng).write(edit rng)
+  for line_break in outlines.line_breaks {
+    (start, end) = rng.choice(page.comments) else return
+    at = rng.between(start + 1, end)
+    line = page.text[..at].count(byte => byte == '\n') + 1
+    expect mistake_in_bytes(concat([page.text[..at], line_break, "end x", page.text[at..]]))
+      == "{line}: a comment can't hold a line break"
+  }
+}
+
+test "a line break is refused anywhere in a table, except for a CR that ends its line" {
+  line_break = each(outlines.line_breaks)
+  for at in 0..=numbers.size {
+    text = "{numbers[..at]}{line_break}{numbers[at..]}"
+    if line_break == "\r" and (at == numbers.size or numbers[at] == '\n') {
+      expect parse(text) == parse(numbers)
+    } else {
+      expect parse(text) fails _
+    }
+  }
+}
+
+test "only one CR ends a comment's line" {
+  ending = each("\r", "\r\n")
+  expect parse("{numbers} #{ending}") == parse(numbers)
+  expect mistake_in("#{each(outlines.line_breaks)}{ending}")
+    == "1: a comment can't hold a line break"
+}
+
+test "a comment can hold whatever differs from a line break by a byte" {
+  line_break = each(outlines.line_breaks)
+  plain = "start a\nstate a\nelse -> a #"
+  for at in 0..line_break.size {
+    for byte in u8(0)..=255 {
+      var near = copy line_break.bytes
+      near[at] = byte
+      if byte == '\n' or outlines.line_breaks.any(other => near.contains(other)) { continue }
+      expect parse(concat([plain, near])) == parse(plain)
+    }
+  }
 }
 
 test "no keyword can name a set" {

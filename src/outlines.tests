@@ -15,6 +15,9 @@ pub const state_names: List<Text> = ["a", "A", "end", "a1", "state", "_", "x", "
 // Each set's name starts with one of these, which could be taken for a keyword or a byte.
 const set_prefixes: List<Text> = ["end", "else_", "set", "state", "start", "x", "_", "A"]
 
+// Besides LF, these are all that a comment can't hold.
+pub const line_breaks: List<Text> = ["\r", "\u{b}", "\u{c}", "\u{85}", "\u{2028}", "\u{2029}"]
+
 pub fn of_model(plain: Model, edit rng: Rng) -> Outline {
   var states = List<List<Entry>>()
   for number, state in plain.states {
@@ -53,6 +56,9 @@ pub data Page {
 
   // For each state, the number of its `state` line and then of each entry's line.
   line_numbers: Map<Int, List<Int>> = Map(),
+
+  // Where each comment starts and ends in the text.
+  comments: List<(Int, Int)> = [],
 }
 
 pub fn Outline.write(self, edit rng: Rng) -> Page {
@@ -87,13 +93,26 @@ fn Page.add_line(edit self, line: Str, edit rng: Rng) {
   if rng.chance(0.1) { @add_line("", edit rng) }
   @text.extend("{blanks(edit rng)}{line}{blanks(edit rng)}")
   if rng.chance(0.2) {
-    @text.push('#')
-    @text.extend(rng.bytes(rng.below(9)).filter(byte => byte != '\n'))
-    if rng.chance(0.5) { @text.extend("\r'a' -> a x") }
+    start = @text.size
+    @text.extend(comment(edit rng))
+    @comments.push((start, @text.size))
   }
 
   @text.extend(if rng.chance(0.3) { "\r\n" } else { "\n" })
   @line_count += 1
+}
+
+// Holds any bytes, often the pieces of a line break, and sometimes what looks like a rule.
+fn comment(edit rng: Rng) -> List<u8> {
+  pieces: [u8] = [0xc2, 0x85, 0xe2, 0x80, 0xa8, 0xa9]
+  var text: List<u8> = ['#']
+  for _ in 0..rng.below(9) {
+    text.push(if rng.chance(0.5) { pieces[rng.below(pieces.size)] } else { u8(rng.below(256)) })
+    if text.ends_with("\n") or line_breaks.any(mark => text.ends_with(mark)) { _ = text.pop() }
+  }
+
+  if rng.chance(0.5) { text.extend("'a' -> a x") }
+  text
 }
 
 fn blanks(edit rng: Rng) -> Text { ["", "", " ", "\t", "  \t "][rng.below(5)] }

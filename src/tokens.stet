@@ -6,7 +6,22 @@ import ./spelling
 pub data Mistake { line: Int, message: Text }
 
 // `rest` is what hasn't been read, and always starts at a token, a comment or the line's end.
-pub type Line { pub readonly number: Int, rest: [u8] }
+pub type Line { pub readonly number: Int, rest: [u8], pub readonly whole: ProofOnly<List<u8>> }
+  // Nothing reads past a line break.
+  claim if is_one_line(@rest) { is_one_line(@whole) }
+
+// Whether the text has none of CR, VT, FF, U+0085, U+2028 and U+2029, where an editor may show a
+// new line.
+pub spec fn is_one_line(text: [u8]) -> Bool {
+  every at, byte in text {
+    match byte {
+      '\r' | 0x0b | 0x0c => false
+      0xc2 => text.get(at + 1) != 0x85
+      0xe2 => not (text.get(at + 1) == 0x80 and text.get(at + 2) is some(0xa8 | 0xa9))
+      else => true
+    }
+  }
+}
 
 const blanks = ascii_set(" \t")
 const name_bytes = ascii_set_where(c => c is 'a'..='z' | 'A'..='Z' | '0'..='9' | '_')
@@ -17,7 +32,7 @@ pub fn is_name(text: [u8]) -> Bool {
 }
 
 pub fn Line.new(number: Int, text: [u8]) -> Line {
-  Line { number, rest: text[text.skip(0, blanks)..] }
+  Line { number, rest: text[text.skip(0, blanks)..], whole: proof_only(text) }
 }
 
 pub fn Line.mistake(self, message: Str) -> Mistake { Mistake { line: @number, message } }
@@ -29,16 +44,24 @@ pub fn Line.expected(self, what: Str) -> Mistake {
 
 fn Line.next_word(self) -> [u8] { @rest[..@rest.find_in_or_end(blanks)] }
 
-fn Line.advance(edit self, count: Size) { @rest = @rest[@rest.skip(count, blanks)..] }
+fn Line.advance(edit self, count: Size) {
+  proved require count <= @rest.size and every at in 0..count { @rest[at] is ' '..='~' }
+
+  @rest = @rest[@rest.skip(count, blanks)..]
+}
 
 pub fn Line.is_done(self) -> Bool { @rest.is_empty() or @rest[0] == '#' }
 
 pub fn Line.expect_done(self) {
+  claim if succeeds { is_one_line(@whole) }
+
   if not @is_done() { fail @expected("the end of the line") }
 }
 
 // Reads this punctuation if it comes next.
 pub fn Line.eat(edit self, symbol: Str) -> Bool {
+  proved require every byte in symbol.bytes { byte is ' '..='~' }
+
   if not @rest.starts_with(symbol) { return false }
   @advance(symbol.size)
   true
@@ -85,6 +108,8 @@ fn Line.byte(edit self) -> u8? {
 }
 
 fn Line.string(edit self) -> ByteSet {
+  proved require @rest.first() == '"'
+
   var set = ByteSet.empty()
   for byte in @quoted('"') { set.add(byte) }
   if set.is_empty() { fail @mistake("double quotes must hold at least one byte") }
@@ -93,8 +118,12 @@ fn Line.string(edit self) -> ByteSet {
 
 // Reads from the opening quote to the closing one, and returns the bytes between them.
 fn Line.quoted(edit self, quote: u8) -> List<u8> {
+  proved require quote is '\'' | '"' and @rest.first() == quote
+
   var bytes = List<u8>(), at = 1
   loop {
+    invariant at <= @rest.size and every done in 0..at { @rest[done] is ' '..='~' }
+
     byte = @rest.get(at) else fail @mistake("a quote isn't closed")
     if byte == quote { break }
 
