@@ -8,9 +8,6 @@
   is two bytes long, and so is one on its `b`.
 - **Does any action stop the scanner?** We say no, not even one named `error`. A table that gives up
   goes to a state that it never leaves.
-- **Should a lone CR in a comment be refused?** We say no. But some editors show it as a new line, so a
-  rule after it looks live and is ignored, and `compare` can call that table unchanged. Refusing it
-  would close that way of misleading a reviewer.
 - **Must a text that's cut short be noticed?** We say no, since the notation has no closing line. If it
   loses only the last state's `end`, it's read as another good table. A packed table has a checksum.
 - **Does "compact" mean smaller than the text?** We say no. Every state has a step for every class, so a
@@ -27,6 +24,8 @@
 4. A trace shows the same steps however the sample is cut into chunks.
 5. A table with a gap, a clash or damage is refused with a message. It's never guessed at, and it
    never crashes the command.
+6. No accepted table has a line break inside a comment, and nothing else in a comment changes how a
+   table is read.
 
 ## Other rules that a user would notice
 - Actions are compared by name. The names of states never matter.
@@ -46,4 +45,5 @@
 - Two rules for one byte clash even if they agree, but one rule may list a byte twice.
 - `start` and `set` lines may come anywhere, even among a state's rules.
 - A set can't be named `start`, `set`, `state`, `else` or `end`, but a state or an action can.
-- Lines may end in LF or CR LF, a byte-order mark is skipped, and a comment may hold any bytes.
+- Lines may end in LF or CR LF, and the last in CR. They're counted by LFs. A byte-order mark is skipped.
+- If a line has a mistake before its comment, that's reported and not a line break in the comment.

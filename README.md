@@ -63,6 +63,11 @@ BYTES is one or more of: a byte (`'a'`, `'\n'`, `0x80`), a range (`'a'..'z'`), a
 has ASCII letters, digits and underscores, and doesn't start with a digit. Each state needs exactly one
 rule for every byte, so the order of its rules never matters.
 
+A comment can't hold a line break, since an editor could show the rest as a rule. That means CR, VT
+(0x0b), FF (0x0c), and U+0085, U+2028 or U+2029 in UTF-8, though one CR just before an LF or at the end
+of the file ends its line. It may hold all other bytes, UTF-8 or not. So other characters that change how
+text is shown, such as terminal escapes and right-to-left marks, aren't refused in a comment.
+
 ## How sure it is
 
 The search and the shrinking have no proofs of their own. Instead, **these are checked on every run**
@@ -82,6 +87,8 @@ failed, the command would panic and exit with 101.
   first part, each paired with its own file's name. Putting them into words is only tested.
 - **Reading.** No file's contents can make either reader panic or loop forever, though a large table can
   still run out of memory.
+- **Line breaks.** No line of an accepted text holds one of those six line breaks, in a comment or
+  anywhere else. That a comment may hold all other bytes is only tested.
 - **Gaps and clashes.** If a text is accepted, the rules that were read from it give each state exactly
   one step for every byte, and the table has that step. A rule has all of the bytes of the ranges,
   strings and sets that were read for it, and no others, and only a state's own `else` fills its gaps.

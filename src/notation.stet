@@ -106,8 +106,7 @@ pub fn parse(text: [u8]) -> Table fails Mistake {
   for bytes in (text.strip_prefix(byte_order_mark) else text).split('\n') {
     number += 1
     var line = Line.new(number, bytes.strip_suffix("\r") else bytes)
-    if line.is_done() { continue }
-    draft.read_line(edit line)
+    if not line.is_done() { draft.read_line(edit line) }
     line.expect_done()
   }
 

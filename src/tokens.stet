@@ -56,6 +56,20 @@ pub fn Line.expect_done(self) {
   claim if succeeds { is_one_line(@whole) }
 
   if not @is_done() { fail @expected("the end of the line") }
+  if has_line_break(@rest) { fail @mistake("a comment can't hold a line break") }
+}
+
+fn has_line_break(comment: [u8]) -> Bool {
+  claim result == not is_one_line(comment)
+
+  for at in 0..comment.size {
+    match comment[at..] {
+      ['\r' | 0x0b | 0x0c, ..] | [0xc2, 0x85, ..] | [0xe2, 0x80, 0xa8 | 0xa9, ..] => return true
+      else => {}
+    }
+  }
+
+  false
 }
 
 // Reads this punctuation if it comes next.
