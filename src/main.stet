@@ -58,6 +58,32 @@ claim before io.save_or_print(out, _) {
 
 claim never uses files except [files.read, io.save_or_print]
 
+// No input is opened until it's been found not to be a pipe that an earlier one has used up.
+claim before io.reader(path) { is_unread(path) }
+claim before io.reader_or_stdin(path) { is_unread(path else stdin_path()) }
+
+// There's no other way to open one.
+claim never uses Stdin except [io.reader_or_stdin, io.Reader.next, io.Reader.read_all]
+
+claim never uses files.read except [
+  io.reader,
+  io.reader_or_stdin,
+  io.Reader.next,
+  io.Reader.read_all,
+  io.stat,
+  io.is_same_file,
+  io.save_or_print,
+]
+
+spec fn is_unread(path: Path) -> Bool {
+  io.reader_or_stdin never returned _ and every io.reader(earlier) returned _ {
+    io.is_same_file(earlier, path) returned false
+      or any io.stat(asked) returned stat { asked == earlier and stat?.kind != :pipe }
+  }
+}
+
+fn stdin_path() -> Path { "/dev/stdin" }
+
 fn main() -> u8 {
   options = cli.read<Options>("scantab") catch e { return cli.report(e) }
   run(options.command) catch e {
