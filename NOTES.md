@@ -13,8 +13,6 @@
 - **Does "compact" mean smaller than the text?** We say no. Every state has a step for every class, so a
   scanner can index it. A 135-state keyword table is 5,764 bytes of text and packs to 6,716, and sparse
   tables with 256 classes grow about 15 times. Storing only the exceptions would be smaller but slower.
-- **May a table and its sample both come from standard input?** We say yes. So
-  `cat table | scantab trace /dev/stdin` traces an empty sample without a warning. It could be refused.
 
 ## Rules that must always hold
 1. If I'm told that two tables are equivalent, they give the same actions on every input, including
@@ -26,6 +24,7 @@
    never crashes the command.
 6. No accepted table has a line break inside a comment, and nothing else in a comment changes how a
    table is read.
+7. I never get an answer about an input that's empty only because the command had already read it.
 
 ## Other rules that a user would notice
 - Actions are compared by name. The names of states never matter.

@@ -42,6 +42,9 @@ action. `--chunk N` cuts the sample into chunks of N bytes, and `--actions` prin
     2 '5' point -> fraction
     3 end fraction emit_float
 
+Any input can be a pipe. But a pipe can be read only once, so if a command's two inputs are the same one,
+by whatever names, it refuses before reading either.
+
 A bad table, file or option exits with 2, and running out of memory with 102.
 
 ## The notation
@@ -97,6 +100,9 @@ failed, the command would panic and exit with 101.
 - **Traces.** The tracer writes the lines that the table's steps call for, and feeding it a sample in
   parts gives the same text as feeding it whole. Scanning in chunks gives the actions of the whole
   input. The spelling of a byte, and the loop that reads the sample and prints, are only tested.
+- **Pipes.** A second input isn't opened until the system has said that the first isn't a pipe, or isn't
+  the same one. Another program could still move a pipe onto either name afterward. That the refusal
+  comes before anything is read, and that other inputs aren't refused, is only tested.
 - **`--out`.** Nothing is saved until the system has said that the file isn't any of the tables that
   were read. Another program could still move a table there afterward.
 

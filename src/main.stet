@@ -130,6 +130,7 @@ fn run_compare(left_file: cli.File, right_file: cli.File, options: Compare) -> u
   claim print.calls.size <= 1 and save.calls.size <= 1
   claim before print(stream, _) { stream == :output or leads_to(_, :output) returned true }
 
+  refuse_same_pipe(left_file.path(), right_file.path())
   left = load(left_file)
   right = load(right_file)
   if options.out is some(out) { refuse_to_overwrite(out, [left_file, right_file]) }
@@ -187,6 +188,7 @@ fn run_pack(file: cli.File, options: Pack) -> u8 {
 }
 
 fn run_trace(file: cli.File, options: Trace) -> u8 {
+  refuse_same_pipe(file.path(), options.sample?.path() else stdin_path())
   source = load(file)
   style = Style { actions_only: options.actions, chunk_size: options.chunk }
   var sample = io.reader_or_stdin(options.sample?.path())
@@ -254,6 +256,13 @@ fn leads_to(out: cli.File, stream: Stream) -> Bool {
 }
 
 fn save(file: cli.File, bytes: [u8]) { io.save_or_print(file.path(), add => add(bytes)) }
+
+// Looks at the names without opening them, so that it never waits for a pipe's writer.
+fn refuse_same_pipe(first: Path, second: Path) {
+  if io.stat(first)?.kind == :pipe and io.is_same_file(first, second) {
+    fail Trouble { message: "two inputs can't come from the same pipe" }
+  }
+}
 
 fn refuse_to_overwrite(out: cli.File, inputs: [cli.File]) {
   if inputs.any(input => io.is_same_file(out.path(), input.path())) {
