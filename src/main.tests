@@ -231,6 +231,22 @@ test "a comment can't hide a rule" with scenarios {
   })
 }
 
+test "a mistake shows only the first 80 bytes of a word or a name" with scenarios {
+  with_tool(() => {
+    digits = "9" + "1234567890".repeat(8)[..79]
+    name = "n".repeat(80)
+    expected = "1: expected `start`, `set` or `state`, but found"
+    (contents, message) = each(
+      ("{digits}X\n", "{expected} \"{digits}\"..."),
+      ("\u{0}".repeat(1000), "{expected} \"{`\x00`.repeat(80)}\"..."),
+      ("start s\nstate s\n  else -> {name}X\n", "3: there's no state named {name}..."),
+    )
+    file = each("bad.table", "f".repeat(100))
+    write_file(file, contents)
+    expect run_command("shrink {file}") == refuses("{file}:{message}")
+  })
+}
+
 test "a bad table, file or option exits with 2" with scenarios {
   with_tool(() => {
     expect run_command("trace gap") == refuses("gap:2: state a has no rule for 0x00..'`' 'b'..0xff")

@@ -92,3 +92,9 @@ expect_same "$(cut -d ' ' -f 2-12 summary)" \
 head -c 99999999 /dev/zero | "$PROGRAM" trace packed --actions --chunk 1000003 > out
 expect_same "$(grep -c '^# chunk' out)" 100
 expect_same "$(tail -n 1 out)" "99999999 end mark"
+
+# The wrong file gets a short message, however large it is.
+code=0
+head -c 100000000 /dev/zero | "$PROGRAM" shrink /dev/stdin 2> message || code=$?
+expect_same "$code" 2
+expect_same "$(($(wc -c < message)))" 395
