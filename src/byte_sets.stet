@@ -90,6 +90,29 @@ pub fn ByteSet.each(self, visit: fn(u8)) {
   }
 }
 
+// Returns the first and last byte of each run, in ascending order.
+pub fn ByteSet.ranges(self) -> List<(u8, u8)> {
+  claim result.size <= @count()
+
+  var ranges = List<(u8, u8)>(), left = self
+  for quarter in 0..4 {
+    invariant ranges.size + left.count() <= @count()
+
+    while left.take_lowest(quarter) is some(byte) {
+      decreases left.count()
+      invariant ranges.size + left.count() <= @count()
+
+      if edit ranges.last() is some(range) and Int(range.1) + 1 == byte {
+        range.1 = byte
+      } else {
+        ranges.push((byte, byte))
+      }
+    }
+  }
+
+  ranges
+}
+
 // A division of the 256 bytes into classes, which are numbered in the order of their lowest bytes.
 pub type Classes { pub readonly class_of: [u8; 256], pub readonly count: ClassCount }
   claim every byte in 0..256 { @class_of[byte] < @count and is_in_order(@class_of, byte) }

@@ -247,6 +247,23 @@ test "a mistake shows only the first 80 bytes of a word or a name" with scenario
   })
 }
 
+test "long names are whole in traces, verdicts, and shrunk and packed tables" with scenarios {
+  with_tool(() => {
+    name = "n".repeat(80)
+    write_file("x", "start {name}S\nstate {name}S\nelse -> {name}S\nend {name}X\n")
+    write_file("y", "start s\nstate s\nelse -> s\nend {name}Y\n")
+    expect run_command("trace y", input: "ab")
+      == prints(0, ["0 'a' s -> s", "1 'b' s -> s", "2 end s {name}Y"])
+    expect run_command("trace x", input: "a")
+      == prints(0, ["0 'a' {name}S -> {name}S", "1 end {name}S {name}X"])
+
+    write_file("shrunk", run_command("shrink x").stdout)
+    expect run_command("pack y -o packed").exit_code == 0
+    expect run_command("compare shrunk packed").stdout
+      .ends_with("  shrunk: state {name}S gives {name}X\n  packed: state s0 gives {name}Y\n")
+  })
+}
+
 test "a bad table, file or option exits with 2" with scenarios {
   with_tool(() => {
     expect run_command("trace gap") == refuses("gap:2: state a has no rule for 0x00..'`' 'b'..0xff")

@@ -242,6 +242,44 @@ test "a line that isn't in the notation is refused" {
     == `2: expected the end of the line, but found "\rend"`
 }
 
+test "each message shows a name whole up to 80 bytes, and cuts a longer one" {
+  size = each(1, 79, 80, 81, 5000)
+  name = "abcdefg".repeat(size)[..size]
+  shown = if size <= 80 { "{name}" } else { "{name[..80]}..." }
+  expect mistake_in("start {name}") == "1: there's no state named {shown}"
+  expect mistake_in("state {name}") == "1: state {shown} has no rule for 0x00..0xff"
+  expect mistake_in("state {name};else -> a;state {name}")
+    == "3: there's already a state named {shown}"
+  expect mistake_in("set {name} = 'x';set {name} = 'y'") == "2: there's already a set named {shown}"
+  expect mistake_in("set x = {name}") == "1: no set named {shown} comes before this"
+}
+
+test "a word is cut at 80 of the table's bytes, however they're spelled" {
+  (piece, spelled) = each(("9", "9"), ("\\", `\\`), ("\u{0}", `\x00`))
+  found = "1: expected a state's name, but found"
+  expect mistake_in("state {piece.repeat(80)} x") == "{found} \"{spelled.repeat(80)}\""
+  expect mistake_in("state {piece.repeat(81)}") == "{found} \"{spelled.repeat(80)}\"..."
+  expect mistake_in("state {piece.repeat(79)}é") == "{found} \"{spelled.repeat(79)}\\xc3\"..."
+}
+
+test "a list of bytes is never cut" {
+  bytes = List.filled_by(256, byte => u8(byte))
+  ruled = bytes.filter(byte => byte % 3 == 0).map(byte => spelling.of_byte(byte)).join(" ")
+  missing = bytes.filter(byte => byte % 3 != 0).map(byte => spelling.of_byte(byte)).join(" ")
+  name = "n".repeat(80)
+  expect mistake_in("state {name}X;{ruled} -> a") == "1: state {name}... has no rule for {missing}"
+  expect mistake_in("state a;{ruled} -> a;0x00..0xff -> a")
+    == "3: the state already has a rule for {ruled}"
+}
+
+test "wherever a long word is put in a table, its message shows at most 80 bytes of it" {
+  piece = each("z", "7", "!")
+  for at in 0..=numbers.size {
+    text = "{numbers[..at]}{piece.repeat(5000)}{numbers[at..]}"
+    expect not mistake_in(text).contains(piece.repeat(81))
+  }
+}
+
 test "damaged text is read or refused, and never panics" (edits: List<(u16, u8?)>) {
   var text = copy numbers.bytes
   for (position, new_byte) in edits.first_items(4) {

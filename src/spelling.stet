@@ -9,6 +9,8 @@ pub fn of_byte(byte: u8) -> Text {
 
 // Writes bytes as "a\n\x80".
 pub fn of_bytes(bytes: [u8]) -> Text {
+  claim result.size <= 4 * bytes.size + 2
+
   var text = "\""
   for byte in bytes {
     text.add(plain_or_escaped(byte, '"') else "\\x{byte.hex(2)}")
@@ -19,19 +21,24 @@ pub fn of_bytes(bytes: [u8]) -> Text {
 
 // Writes a set as its bytes and ranges, such as '0'..'9' '_'.
 pub fn of_set(set: ByteSet) -> Text {
-  var ranges = List<(u8, u8)>()
-  set.each(byte => {
-    if edit ranges.last() is some(range) and Int(range.1) + 1 == byte {
-      range.1 = byte
-    } else {
-      ranges.push((byte, byte))
-    }
-  })
+  claim result.size <= 11 * 256
 
-  ranges.map(((low, high)) => of_range(low, high)).join(" ")
+  parts = set.ranges().map(((low, high)) => of_range(low, high))
+  prove parts.size <= 256
+  proof joined_size(parts.map(part => part.bytes))
+  parts.join(" ")
+}
+
+proof fn joined_size(parts: [[u8]]) {
+  require every part in parts { part.size <= 10 }
+  claim parts.join(" ").size <= 11 * parts.size
+
+  if parts.size > 1 { joined_size(parts[..parts.size - 1]) }
 }
 
 fn of_range(low: u8, high: u8) -> Text {
+  claim result.size <= 10
+
   match Int(high) - low {
     0 => of_byte(low)
     1 => "{of_byte(low)} {of_byte(high)}"

@@ -3,7 +3,10 @@ import ./byte_sets { ByteSet }
 import ./spelling
 
 // Something that's wrong with a table's text. Lines are counted from 1.
-pub data Mistake { line: Int, message: Text }
+pub data Mistake { line: Int, message: Message }
+
+// A message stays short, however long a table's words are. This leaves room for any list of bytes.
+pub type Message = Text where it.size <= 3000
 
 // `rest` is what hasn't been read, and always starts at a token, a comment or the line's end.
 pub type Line { pub readonly number: Int, rest: [u8], pub readonly whole: ProofOnly<List<u8>> }
