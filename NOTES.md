@@ -25,6 +25,7 @@
 6. No accepted table has a line break inside a comment, and nothing else in a comment changes how a
    table is read.
 7. I never get an answer about an input that's empty only because the command had already read it.
+8. However long a table's words are, the message for its mistake stays short.
 
 ## Other rules that a user would notice
 - Actions are compared by name. The names of states never matter.
@@ -40,7 +41,8 @@
 - A packed table has no names for its states. They read back as s0, s1 and so on, in `shrink`'s order.
 - A file is read as a packed table if its first byte is 0x89, whatever its name.
 - Only a table's first mistake is reported. Unreachable states have to be free of mistakes too.
-- A mistake's message quotes the whole word that was found, however long it is.
+- A mistake's message shows a word or a name of over 80 bytes as its first 80 and then `...`, after any
+  closing quote. File names, lists of bytes, and names in any other output are never cut.
 - Two rules for one byte clash even if they agree, but one rule may list a byte twice.
 - `start` and `set` lines may come anywhere, even among a state's rules.
 - A set can't be named `start`, `set`, `state`, `else` or `end`, but a state or an action can.

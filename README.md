@@ -92,6 +92,8 @@ failed, the command would panic and exit with 101.
   still run out of memory.
 - **Line breaks.** No line of an accepted text holds one of those six line breaks, in a comment or
   anywhere else. That a comment may hold all other bytes is only tested.
+- **Messages.** What's said about a mistake, after the file's name and line, never has more than 3,000
+  bytes. That words and names are cut at just 80 bytes, and lists of bytes aren't, is only tested.
 - **Gaps and clashes.** If a text is accepted, the rules that were read from it give each state exactly
   one step for every byte, and the table has that step. A rule has all of the bytes of the ranges,
   strings and sets that were read for it, and no others, and only a state's own `else` fills its gaps.

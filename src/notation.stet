@@ -133,7 +133,10 @@ fn Draft.read_named_set(edit self, edit line: Line) {
     fail line.mistake("`{name}` is a keyword, so it can't name a set")
   }
 
-  if @named_sets.has(name) { fail line.mistake("there's already a set named {name}") }
+  if @named_sets.has(name) {
+    fail line.mistake("there's already a set named {tokens.brief_name(name)}")
+  }
+
   if not line.eat("=") { fail line.expected("`=`") }
   @named_sets[name] = @read_bytes(edit line)
 }
@@ -145,7 +148,7 @@ fn Draft.open_state(edit self, edit line: Line) {
   id = @read_mention(edit line)
   name = @mentions.key_at(id)
   if @mentions.value_at(id).declared_as is not none {
-    fail line.mistake("there's already a state named {name}")
+    fail line.mistake("there's already a state named {tokens.brief_name(name)}")
   }
 
   state = State(@state_names.size)
@@ -167,9 +170,10 @@ fn Draft.close_state(edit self) {
   open = @open else return
   left = open.covered.complement()
   if not left.is_empty() {
+    name = @state_names[open.state]
     target = open.otherwise else fail Mistake {
       line: open.line,
-      message: "state {@state_names[open.state]} has no rule for {spelling.of_set(left)}",
+      message: "state {tokens.brief_name(name)} has no rule for {spelling.of_set(left)}",
     }
 
     @add_rule(open, left, target)
@@ -258,7 +262,8 @@ fn Draft.read_bytes(self, edit line: Line) -> ByteSet {
 fn Draft.read_part(self, edit line: Line) -> ByteSet? {
   if line.bytes() is some(bytes) { return bytes }
   name = try line.name()
-  @named_sets.get(name) else fail line.mistake("no set named {name} comes before this")
+  @named_sets.get(name)
+    else fail line.mistake("no set named {tokens.brief_name(name)} comes before this")
 }
 
 // Reads `-> STATE` or `-> STATE ACTION`.
@@ -350,8 +355,11 @@ fn Draft.mentioned_states(self) -> List<State> {
 
   var states = List<State>()
   for name, mention in @mentions {
-    state = mention.declared_as
-      else fail Mistake { line: mention.first_line, message: "there's no state named {name}" }
+    state = mention.declared_as else fail Mistake {
+      line: mention.first_line,
+      message: "there's no state named {tokens.brief_name(name)}",
+    }
+
     states.push(state)
   }
 

@@ -8,6 +8,19 @@ pub data Mistake { line: Int, message: Message }
 // A message stays short, however long a table's words are. This leaves room for any list of bytes.
 pub type Message = Text where it.size <= 3000
 
+// The most of a word or a name that a message shows.
+const max_shown_bytes = 80
+
+pub fn brief_name(name: Str) -> Text { "{name.first_bytes(max_shown_bytes)}{dots_if_cut(name)}" }
+
+fn brief_quote(word: [u8]) -> Text {
+  spelling.of_bytes(word.first_items(max_shown_bytes)) + dots_if_cut(word)
+}
+
+fn dots_if_cut(word: [u8]) -> Text {
+  if word.size > max_shown_bytes { "..." } else { "" }
+}
+
 // `rest` is what hasn't been read, and always starts at a token, a comment or the line's end.
 pub type Line { pub readonly number: Int, rest: [u8], pub readonly whole: ProofOnly<List<u8>> }
   // Nothing reads past a line break.
@@ -41,7 +54,7 @@ pub fn Line.new(number: Int, text: [u8]) -> Line {
 pub fn Line.mistake(self, message: Str) -> Mistake { Mistake { line: @number, message } }
 
 pub fn Line.expected(self, what: Str) -> Mistake {
-  found = if @is_done() { "the end of the line" } else { spelling.of_bytes(@next_word()) }
+  found = if @is_done() { "the end of the line" } else { brief_quote(@next_word()) }
   @mistake("expected {what}, but found {found}")
 }
 
