@@ -1,19 +1,5 @@
 # Notes
 
-## Open questions about the spec
-- **Do actions have to match byte for byte?** We say yes. A table that gives the same action one byte
-  later is different, because a parser uses the position of an action to cut out its token. This is
-  the stricter reading, so it never hides a change.
-- **Is the end of the input counted in an input's length?** We say no. A difference at the end of `ab`
-  is two bytes long, and so is one on its `b`.
-- **Does any action stop the scanner?** We say no, not even one named `error`. A table that gives up
-  goes to a state that it never leaves.
-- **Must a text that's cut short be noticed?** We say no, since the notation has no closing line. If it
-  loses only the last state's `end`, it's read as another good table. A packed table has a checksum.
-- **Does "compact" mean smaller than the text?** We say no. Every state has a step for every class, so a
-  scanner can index it. A 135-state keyword table is 5,764 bytes of text and packs to 6,716, and sparse
-  tables with 256 classes grow about 15 times. Storing only the exceptions would be smaller but slower.
-
 ## Rules that must always hold
 1. If I'm told that two tables are equivalent, they give the same actions on every input, including
    at its end.
@@ -29,6 +15,10 @@
 
 ## Other rules that a user would notice
 - Actions are compared by name. The names of states never matter.
+- Actions have to match byte for byte. A table that gives the same action one byte later is different.
+- The end adds nothing to an input's length. A difference at the end of `ab` is two bytes long, and so
+  is one on its `b`.
+- No action stops the scanner, not even one named `error`.
 - Of several shortest inputs, `compare` shows the first in dictionary order, where bytes rank as a–z,
   A–Z, 0–9, punctuation by value, space, LF, tab, CR, and then the rest by value.
 - `compare --out` leaves its file alone when the tables are equivalent.
@@ -39,6 +29,9 @@
 - A merged state keeps the name of the member that the shortest input reaches, with ties going to lower
   bytes. `shrink` lists states in that order, and doesn't keep the source's comments or named sets.
 - A packed table has no names for its states. They read back as s0, s1 and so on, in `shrink`'s order.
+- A packed table has a step for every state and byte class, so that a scanner can index it, even where
+  that makes it larger than its text.
+- The notation has no closing line, so a text that's cut short can be a good table.
 - A file is read as a packed table if its first byte is 0x89, whatever its name.
 - Only a table's first mistake is reported. Unreachable states have to be free of mistakes too.
 - A mistake's message shows a word or a name of over 80 bytes as its first 80 and then `...`, after any

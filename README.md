@@ -26,7 +26,9 @@ it can be piped into `trace`, and the verdict goes to standard error.
     state one_digit  # Also stands for two_digits integer.
 
 **pack** saves that table in a compact binary form, which is described at the top of src/packed.stet.
-Every command reads packed tables too, and equivalent tables pack to the same bytes.
+Every command reads packed tables too, and equivalent tables pack to the same bytes. It has a step for
+every state and byte class, so that a scanner can index it, and so it can be larger than the text: about
+15 times, for a sparse table with 256 classes.
 
     $ scantab pack examples/tuned.table --out tmp/numbers.packed
     packed 13 states into 10 (2 merged, 1 unreachable) and 8 byte classes, in 223 bytes
