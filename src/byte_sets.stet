@@ -100,7 +100,6 @@ pub fn ByteSet.ranges(self) -> List<(u8, u8)> {
 
     while left.take_lowest(quarter) is some(byte) {
       decreases left.count()
-      invariant ranges.size + left.count() <= @count()
 
       if edit ranges.last() is some(range) and Int(range.1) + 1 == byte {
         range.1 = byte

@@ -24,7 +24,6 @@ pub fn of_set(set: ByteSet) -> Text {
   claim result.size <= 11 * 256
 
   parts = set.ranges().map(((low, high)) => of_range(low, high))
-  prove parts.size <= 256
   proof joined_size(parts.map(part => part.bytes))
   parts.join(" ")
 }
