@@ -2,16 +2,20 @@
 
 ## Rules that must always hold
 1. If I'm told that two tables are equivalent, they give the same actions on every input, including
-   at its end.
-2. If I'm shown a difference, the tables really differ on that input, and on no shorter one.
+   at its end, whatever I accept.
+2. If plain `compare` shows me a difference, the tables really differ on that input, and on no shorter one.
 3. My packed table behaves like its source, and never has more states.
 4. A trace shows the same steps however the sample is cut into chunks.
 5. A table with a gap, a clash or damage is refused with a message. It's never guessed at, and it
    never crashes the command.
-6. No accepted table has a line break inside a comment, and nothing else in a comment changes how a
-   table is read.
+6. A table or an accept file with a line break inside a comment is refused, and nothing else in a
+   comment changes how either is read.
 7. I never get an answer about an input that's empty only because the command had already read it.
-8. However long a table's words are, the message for its mistake stays short.
+8. However long the words of a table or an accept file are, the message for its mistake stays short.
+9. If `--accept` exits with 0, then on every input, up to any `stop` that applies, the actions differ
+   only where my file says they may.
+10. The list from `--all` or `--accept` leaves out no difference that's reached and isn't meant. Each
+    really shows on its input, and on no shorter one that's followed.
 
 ## Other rules that a user would notice
 - Actions are compared by name. The names of states never matter.
@@ -21,10 +25,18 @@
 - No action stops the scanner, not even one named `error`.
 - Of several shortest inputs, `compare` shows the first in dictionary order, where bytes rank as a–z,
   A–Z, 0–9, punctuation by value, space, LF, tab, CR, and then the rest by value.
-- `compare --out` leaves its file alone when the tables are equivalent.
-- `--out` is refused if it names a table that the command reads. A file is replaced whole or not at all.
-- `compare` prints its verdict on standard output, and `pack` its summary on standard error. If `--out`
-  leads to the same pipe or file, they use the other stream, so that it gets only the saved bytes.
+- An input is followed past a byte only if the actions match there or an `allow` line does. A difference
+  at an input's end hides no longer input, so `allow` and `stop` mean the same for `end`.
+- A difference at the end is listed apart from one on bytes, even with the same states and actions.
+- If only some of a difference's bytes are meant, its input ends in the first-ranked of the others.
+- A line that matches something that was reached is used, even if another line matches it too or wins.
+  If the tables are equivalent, every line is unused.
+- An accept file names a packed table's states as they read back, so as s0, s1 and so on.
+- `compare --out` leaves its file alone when no difference is shown.
+- `--out` is refused if it names a table or an accept file that the command reads, though their own
+  mistakes are reported first. A file is replaced whole or not at all.
+- `compare` prints its verdict or list on standard output, and `pack` its summary on standard error. If
+  `--out` leads to the same pipe or file, they use the other stream, so that it gets only the saved bytes.
 - Output that can't be written ends a command with 2, but a closed pipe on standard output ends it with 141.
 - A merged state keeps the name of the member that the shortest input reaches, with ties going to lower
   bytes. `shrink` lists states in that order, and doesn't keep the source's comments or named sets.
@@ -32,7 +44,7 @@
 - A packed table has a step for every state and byte class, so that a scanner can index it, even where
   that makes it larger than its text.
 - The notation has no closing line, so a text that's cut short can be a good table.
-- A file is read as a packed table if its first byte is 0x89, whatever its name.
+- A table's file is read as packed if its first byte is 0x89, whatever its name.
 - Only a table's first mistake is reported. Unreachable states have to be free of mistakes too.
 - A mistake's message shows a word or a name of over 80 bytes as its first 80 and then `...`, after any
   closing quote. File names, lists of bytes, and names in any other output are never cut.
