@@ -1,7 +1,7 @@
 // Reads a table from its text. README.md describes the notation.
 import ./byte_sets { ByteSet, Classes }
 import ./spelling
-import ./tables { Action, State, Step, Table, no_action }
+import ./tables { Action, Event, State, Step, Table, no_action }
 import ./tokens { Line, Mistake }
 
 // These start a line, so a set that had one as its name couldn't start a rule.
@@ -16,7 +16,7 @@ type MentionId = u32
 type Mention { first_line: Int, declared_as: State? = none }
 
 // `bytes` is a position in `Draft.used_sets`.
-type Rule { state: State, bytes: u32, next: MentionId, action: Action }
+type Rule { state: State, bytes: u32, next: MentionId, action: Action, line: Int }
 
 // The state whose rules are being read.
 type OpenState {
@@ -24,6 +24,7 @@ type OpenState {
   line: Int,
   covered: ByteSet = ByteSet.empty(),
   otherwise: (MentionId, Action)? = none,
+  else_line: Int = 0,  // It's set along with `otherwise`.
 }
 
 // What the lines so far have said.
@@ -35,11 +36,12 @@ type Draft {
   action_names: Set<Text> = Set.of([""]),
   state_names: List<Text> = [],
   end_actions: List<Action> = [],
+  end_lines: List<Int> = [],
   rules: List<Rule> = [],
   open: OpenState? = none,
 }
   // Whatever is referred to exists.
-  claim @end_actions.size == @state_names.size
+  claim @end_actions.size == @state_names.size and @end_lines.size == @state_names.size
   claim @state_names.size == @mentions.values().count(mention => mention.declared_as is not none)
   claim @action_names.size > 0 and every action in @end_actions { action < @action_names.size }
   claim if @start is some(id) { id < @mentions.size }
@@ -91,7 +93,23 @@ spec fn has_no_clash(rules: [Rule], sets: Set<ByteSet>) -> Bool {
   }
 }
 
-pub fn parse(text: [u8]) -> Table fails Mistake {
+// Where each of a table's actions is written. The rules are in the order of their states.
+pub type Lines { rules: List<Rule>, used_sets: Set<ByteSet>, end_lines: List<Int> }
+
+// Returns the line of the byte's rule. For the end, it's the state's `end` line, or failing that
+// its `state` line.
+pub fn Lines.number_for(self, state: State, event: Event) -> Int {
+  byte = event else return @end_lines[state]
+  first = @rules.partition_point(rule => rule.state < state)
+  @rules[first..].first_where(rule => @used_sets.key_at(rule.bytes).has(byte))?.line
+    else panic("a state has a rule for every byte")
+}
+
+pub data Parsed { table: Table, lines: Lines }
+
+pub fn parse(text: [u8]) -> Table fails Mistake { parse_with_lines(text).table }
+
+pub fn parse_with_lines(text: [u8]) -> Parsed fails Mistake {
   claim never panics
   claim terminates
 
@@ -154,6 +172,7 @@ fn Draft.open_state(edit self, edit line: Line) {
   state = State(@state_names.size)
   @state_names.push(name)
   @end_actions.push(no_action)
+  @end_lines.push(line.number)
   @mentions.value_at(id).declared_as = state
   @open = OpenState { state, line: line.number }
 }
@@ -163,7 +182,7 @@ fn Draft.close_state(edit self) {
   claim if succeeds { @open is none }
 
   // A gap is never guessed at: only the state's own `else` can fill it.
-  claim before Draft.add_rule(_, _, _, target) {
+  claim before Draft.add_rule(_, _, _, target, _) {
     (old @open) is some(open) and open.otherwise == target
   }
 
@@ -176,7 +195,7 @@ fn Draft.close_state(edit self) {
       message: "state {tokens.brief_name(name)} has no rule for {spelling.of_set(left)}",
     }
 
-    @add_rule(open, left, target)
+    @add_rule(open, left, target, open.else_line)
   }
 
   @open = none
@@ -186,7 +205,7 @@ fn Draft.read_rule(edit self, edit line: Line) {
   // A clash is never settled by dropping bytes or a line: all that was read becomes a rule.
   claim if succeeds {
     after Draft.read_bytes returned bytes {
-      any Draft.read_target returned target { Draft.add_rule(_, _, bytes, target) returned _ }
+      any Draft.read_target returned target { Draft.add_rule(_, _, bytes, target, _) returned _ }
     }
   }
 
@@ -205,9 +224,10 @@ fn Draft.read_rule(edit self, edit line: Line) {
   if line.eat_keyword("end") {
     if @end_actions[open.state] != no_action { fail line.mistake("the state already has an `end`") }
     @end_actions[open.state] = @read_action(edit line) else fail line.expected("an action's name")
+    @end_lines[open.state] = line.number
   } else if line.eat_keyword("else") {
     if open.otherwise is not none { fail line.mistake("the state already has an `else`") }
-    @open = OpenState { ..open, otherwise: @read_target(edit line) }
+    @open = OpenState { ..open, otherwise: @read_target(edit line), else_line: line.number }
   } else {
     bytes = @read_bytes(edit line)
     clash = bytes.intersection(open.covered)
@@ -215,11 +235,17 @@ fn Draft.read_rule(edit self, edit line: Line) {
       fail line.mistake("the state already has a rule for {spelling.of_set(clash)}")
     }
 
-    @add_rule(open, bytes, @read_target(edit line))
+    @add_rule(open, bytes, @read_target(edit line), line.number)
   }
 }
 
-fn Draft.add_rule(edit self, open: OpenState, bytes: ByteSet, target: (MentionId, Action)) {
+fn Draft.add_rule(
+  edit self,
+  open: OpenState,
+  bytes: ByteSet,
+  target: (MentionId, Action),
+  line: Int,
+) {
   proved require @open == open and target.0 < @mentions.size and target.1 < @action_names.size
   proved require every byte: u8 { not (bytes.has(byte) and open.covered.has(byte)) }
   claim @open == OpenState { ..open, covered: open.covered.union(bytes) }
@@ -236,7 +262,14 @@ fn Draft.add_rule(edit self, open: OpenState, bytes: ByteSet, target: (MentionId
 
   @used_sets.add(bytes)
   position = @used_sets.position(bytes) else panic("it was just added")
-  @rules.push(Rule { state: open.state, bytes: u32(position), next: target.0, action: target.1 })
+  @rules.push(Rule {
+    state: open.state,
+    bytes: u32(position),
+    next: target.0,
+    action: target.1,
+    line,
+  })
+
   @open = OpenState { ..open, covered: open.covered.union(bytes) }
 }
 
@@ -298,20 +331,20 @@ fn Draft.read_action(edit self, edit line: Line) -> Action? {
   Action(@action_names.position(name) else panic("it was just added"))
 }
 
-fn Draft.finish(take self) -> Table {
+fn Draft.finish(take self) -> Parsed {
   proved require @open is none
 
   // Each state and byte has a rule, and the table takes that rule's step.
   claim if succeeds {
-    result.state_names == old @state_names
-      and result.end_actions == old @end_actions
-      and result.action_names == (old @action_names).keys()
+    result.table.state_names == old @state_names
+      and result.table.end_actions == old @end_actions
+      and result.table.action_names == (old @action_names).keys()
       and (old @start) is some(start)
-      and result.state_names[result.start] == (old @mentions).key_at(start)
+      and result.table.state_names[result.table.start] == (old @mentions).key_at(start)
   }
 
   claim if succeeds {
-    every state in 0..result.state_count() {
+    every state in 0..result.table.state_count() {
       every byte: u8 { is_ruled(old @rules, old @used_sets, state, byte) }
     }
   }
@@ -319,9 +352,9 @@ fn Draft.finish(take self) -> Table {
   claim if succeeds {
     every rule in old @rules {
       every byte: u8 {
-        step = result.step(rule.state, byte)
+        step = result.table.step(rule.state, byte)
         if covers(rule, old @used_sets, rule.state, byte) {
-          result.state_names[step.next] == (old @mentions).key_at(rule.next)
+          result.table.state_names[step.next] == (old @mentions).key_at(rule.next)
             and step.action == rule.action
         }
       }
@@ -334,7 +367,7 @@ fn Draft.finish(take self) -> Table {
   steps = @lay_out(classes, states)
 
   // allow(slow-guard): it's one pass over each table that's read.
-  Table {
+  built = Table {
     state_names: take @state_names,
     action_names: @action_names.keys(),
     start: states[start],
@@ -343,6 +376,9 @@ fn Draft.finish(take self) -> Table {
     steps,
     end_actions: take @end_actions,
   }
+
+  lines = Lines { rules: take @rules, used_sets: take @used_sets, end_lines: take @end_lines }
+  Parsed { table: built, lines }
 }
 
 // Returns the state that each mention stands for.

@@ -129,6 +129,30 @@ fn mistake_on(page: outlines.Page, state: Int) -> (Int?, Text) {
   (none, "none")
 }
 
+test "each byte and end of a random table is traced to its line" (seed: u32) {
+  var rng = random.new(seed)
+  outline = outlines.of_model(model.wide_model(edit rng), edit rng)
+  page = outline.write(edit rng)
+  parsed = parse_with_lines(page.text)
+  for number, entries in outline.states {
+    written = page.line_numbers[number]
+    var ruled = Map<u8, Int>(), else_line = 0, end_line = written[0]
+    for at, entry in entries {
+      match entry {
+        :rule(bytes, _) => for byte in bytes { ruled[byte] = written[at + 1] }
+        :otherwise(_) => else_line = written[at + 1]
+        :end(_) => end_line = written[at + 1]
+      }
+    }
+
+    state = State(try parsed.table.state_names.find(outlines.state_names[number]))
+    expect parsed.lines.number_for(state, none) == end_line
+    for byte in u8(0)..=255 {
+      expect parsed.lines.number_for(state, byte) == (ruled.get(byte) else else_line)
+    }
+  }
+}
+
 test "a gap in any state of a random table is refused at that state" (seed: u32) {
   var rng = random.new(seed), outline = outlines.of_model(model.wide_model(edit rng), edit rng)
   state = rng.below(outline.states.size)

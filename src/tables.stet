@@ -6,6 +6,9 @@ pub type Action = u32
 // What a table does with one byte in one state.
 pub data Step { next: State, action: Action }
 
+// What a table gives an action for: a byte, or none for the end of the input.
+pub type Event = u8?
+
 // This is action 0 of every table. Its name is empty.
 pub const no_action: Action = 0
 
