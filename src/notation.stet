@@ -7,8 +7,6 @@ import ./tokens { Line, Mistake }
 // These start a line, so a set that had one as its name couldn't start a rule.
 const keywords: List<Text> = ["start", "set", "state", "else", "end"]
 
-const byte_order_mark: [u8] = [0xef, 0xbb, 0xbf]
-
 // A state can be named before it's declared, so until the end it's known by its position in
 // `Draft.mentions`.
 type MentionId = u32
@@ -114,20 +112,10 @@ pub fn parse_with_lines(text: [u8]) -> Parsed fails Mistake {
   claim terminates
 
   // No line of an accepted table can be shown as two.
-  claim if succeeds {
-    every line in (text.strip_prefix(byte_order_mark) else text).split('\n').remaining() {
-      tokens.is_one_line(line.strip_suffix("\r") else line)
-    }
-  }
+  claim if succeeds { tokens.hides_no_line(text) }
 
-  var draft = Draft {}, number = 0
-  for bytes in (text.strip_prefix(byte_order_mark) else text).split('\n') {
-    number += 1
-    var line = Line.new(number, bytes.strip_suffix("\r") else bytes)
-    if not line.is_done() { draft.read_line(edit line) }
-    line.expect_done()
-  }
-
+  var draft = Draft {}
+  tokens.read_lines(text, (edit line) => draft.read_line(edit line))
   draft.close_state()
   draft.finish()
 }

@@ -59,7 +59,7 @@ test "a set's name adds to the bytes on either side of it" {
 }
 
 test "a file from a Windows editor reads the same" {
-  expect parse(concat([byte_order_mark, numbers.replace("\n", "\r\n")])) == parse(numbers)
+  expect parse(concat(["\u{feff}", numbers.replace("\n", "\r\n")])) == parse(numbers)
 }
 
 test "long names are kept whole" {

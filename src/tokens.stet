@@ -39,6 +39,27 @@ pub spec fn is_one_line(text: [u8]) -> Bool {
   }
 }
 
+// Whether no line of a file can be shown as two.
+pub spec fn hides_no_line(text: [u8]) -> Bool {
+  every line in (text.strip_prefix(byte_order_mark) else text).parts('\n') {
+    is_one_line(line.strip_suffix("\r") else line)
+  }
+}
+
+// Passes on each line that has more than blanks and a comment. `read_line` has to read all of it.
+pub fn read_lines(text: [u8], read_line: fn(edit Line) fails Mistake) fails Mistake {
+  claim if succeeds { hides_no_line(text) }
+
+  var number = 0
+  for bytes in (text.strip_prefix(byte_order_mark) else text).split('\n') {
+    number += 1
+    var line = Line.new(number, bytes.strip_suffix("\r") else bytes)
+    if not line.is_done() { read_line(edit line) }
+    line.expect_done()
+  }
+}
+
+const byte_order_mark: [u8] = [0xef, 0xbb, 0xbf]
 const blanks = ascii_set(" \t")
 const name_bytes = ascii_set_where(c => c is 'a'..='z' | 'A'..='Z' | '0'..='9' | '_')
 
