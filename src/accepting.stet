@@ -1,13 +1,11 @@
 // Reads an accept file, and says which differences it means. README.md describes its lines.
 import ./byte_sets { ByteSet }
 import ./events { EventSet }
+import ./pairs { Change, Pair }
 import ./tables { Action, Event, State, Table }
 import ./tokens { Line, Mistake }
 
 pub type Ruling = allow | stop
-
-// A state of each table, and an action that each gives there.
-pub data Change { left: State, right: State, left_action: Action, right_action: Action }
 
 // The changes that a line is about. A state is none for `*`. An action is none if its table lacks
 // it, and then nothing matches.
@@ -38,7 +36,7 @@ pub fn AcceptFile.events_for(self, ruling: Ruling, change: Change) -> EventSet {
 }
 
 fn patterns_for(change: Change) -> [Pattern; 4] {
-  Change { left, right, left_action, right_action } = change
+  Change { pair: Pair { left, right }, left_action, right_action } = change
   [
     Pattern { left, right, left_action, right_action },
     Pattern { left, right: none, left_action, right_action },

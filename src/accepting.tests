@@ -18,7 +18,7 @@ fn mistake_in(text: Str) -> Text {
 }
 
 // In state a of both tables, x has become y.
-const x_to_y = Change { left: 0, right: 1, left_action: 1, right_action: 1 }
+const x_to_y = Change { pair: Pair { left: 0, right: 1 }, left_action: 1, right_action: 1 }
 
 fn matched(text: Str, ruling: Ruling, change: Change) -> Text {
   found = accept_file(text).events_for(ruling, change)
@@ -51,8 +51,8 @@ test "a dash is no action, and an action that a table lacks isn't" {
 }
 
 test "a state can be named like a keyword" {
-  expect matched("stop end stop end -> x y", :stop, Change { ..x_to_y, left: 1, right: 0 })
-    == " end"
+  change = Change { ..x_to_y, pair: Pair { left: 1, right: 0 } }
+  expect matched("stop end stop end -> x y", :stop, change) == " end"
 }
 
 test "blanks, comments, line endings and a byte-order mark are as in a table" {

@@ -1,5 +1,5 @@
 // Sets of bytes, and the classes of bytes that they can't tell apart.
-import ./tables { ClassCount }
+import ./tables { ClassCount, Table }
 
 pub type ByteSet { words: [u64; 4] }
 
@@ -47,6 +47,12 @@ pub fn ByteSet.intersection(self, other: ByteSet) -> ByteSet {
   var set = self
   for i in 0..4 { set.words[i] &= other.words[i] }
   set
+}
+
+pub fn ByteSet.without(self, other: ByteSet) -> ByteSet {
+  claim every byte: u8 { result.has(byte) == (@has(byte) and not other.has(byte)) }
+
+  @intersection(other.complement())
 }
 
 pub fn ByteSet.complement(self) -> ByteSet {
@@ -110,6 +116,13 @@ pub fn ByteSet.ranges(self) -> List<(u8, u8)> {
   }
 
   ranges
+}
+
+// Returns the bytes in each of a table's classes.
+pub fn by_class(source: Table) -> List<ByteSet> {
+  var sets = List.filled(source.class_count, ByteSet.empty())
+  for byte, class in source.class_of { sets[class].add(u8(byte)) }
+  sets
 }
 
 // A division of the 256 bytes into classes, which are numbered in the order of their lowest bytes.

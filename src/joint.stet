@@ -45,19 +45,20 @@ fn match_actions(left: Table, right: Table) -> List<Action> {
 const readable_bytes: [u8] = "abcdefghijklmnopqrstuvwxyzABCDEFGHIJKLMNOPQRSTUVWXYZ0123456789"
   + "!\"#$%&'()*+,-./:;<=>?@[\\]^_`\{|}~ \n\t\r"
 
+// Returns all of the bytes, in the order that breaks ties between inputs.
+pub fn ranked_bytes() -> List<u8> {
+  claim every byte: u8 { result.has(byte) }
+
+  var ranked = copy readable_bytes
+  for byte in 0..256 { ranked.push_unique(u8(byte)) }
+  ranked
+}
+
 fn choose_probes(left: Table, right: Table) -> List<u8> {
   claim every byte: u8 { has_probe(left, right, result, byte) }
 
   var probes = List<u8>()
-  for byte in readable_bytes { add_probe(left, right, edit probes, byte) }
-  for byte in 0..256 {
-    invariant every done: u8 {
-      if done < byte { has_probe(left, right, probes, done) }
-    }
-
-    add_probe(left, right, edit probes, u8(byte))
-  }
-
+  for byte in ranked_bytes() { add_probe(left, right, edit probes, byte) }
   probes
 }
 

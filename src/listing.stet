@@ -14,9 +14,7 @@ pub fn of_shrunk(source: Table, shrunk: Shrunk) -> Text {
     }
   }
 
-  var class_bytes = List.filled(smallest.class_count, ByteSet.empty())
-  for byte, class in smallest.class_of { class_bytes[class].add(u8(byte)) }
-
+  class_bytes = byte_sets.by_class(smallest)
   text.add("start {smallest.state_names[smallest.start]}\n")
   for state, name in smallest.state_names {
     text.add("\nstate {name}")

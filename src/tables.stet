@@ -52,6 +52,13 @@ pub fn Table.step(self, state: State, byte: u8) -> Step {
   @steps[Int(state) * @class_count + @class_of[byte]]
 }
 
+pub fn Table.action_for(self, state: State, event: Event) -> Action {
+  require state < @state_count()
+  claim result < @action_names.size
+
+  if event is some(byte) { @step(state, byte).action } else { @end_actions[state] }
+}
+
 // The meaning of a table, which every claim about behavior rests on: the name of the action for
 // each byte of the input, and then the name of the action at its end.
 pub spec fn Table.actions_from(self, state: State, input: [u8]) -> [Text] {

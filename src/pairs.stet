@@ -1,0 +1,75 @@
+// Two tables run side by side, and the ways in which a pair of their states can differ.
+import ./byte_sets { ByteSet }
+import ./events { EventSet }
+import ./joint
+import ./tables { Action, Event, State, Table }
+
+pub data Pair { left: State, right: State }
+
+// A state of each table, and an action that each gives there.
+pub data Change { pair: Pair, left_action: Action, right_action: Action }
+
+pub type Pairing {
+  pub readonly left: read Table,
+  pub readonly right: read Table,
+  pub readonly ranked_bytes: List<u8>,
+
+  // For each byte, the ones that neither table tells from it.
+  groups: List<ByteSet>,
+}
+
+pub fn Pairing.new(left: Table, right: Table) -> Pairing {
+  in_left = byte_sets.by_class(left)
+  in_right = byte_sets.by_class(right)
+  groups = List.filled_by(256, byte => {
+    in_left[left.class_of[byte]].intersection(in_right[right.class_of[byte]])
+  })
+
+  Pairing { left, right, ranked_bytes: joint.ranked_bytes(), groups }
+}
+
+pub fn Pairing.start(self) -> Pair { Pair { left: @left.start, right: @right.start } }
+
+pub fn Pairing.next(self, pair: Pair, byte: u8) -> Pair {
+  Pair { left: @left.step(pair.left, byte).next, right: @right.step(pair.right, byte).next }
+}
+
+pub fn Pairing.change(self, pair: Pair, event: Event) -> Change {
+  Change {
+    pair,
+    left_action: @left.action_for(pair.left, event),
+    right_action: @right.action_for(pair.right, event),
+  }
+}
+
+pub fn Pairing.differs(self, change: Change) -> Bool {
+  @left.action_names[change.left_action] != @right.action_names[change.right_action]
+}
+
+// Returns the first of these bytes from each group that neither table tells apart, in rank order.
+pub fn Pairing.probes_among(self, bytes: ByteSet) -> List<u8> {
+  var probes = List<u8>(), rest = bytes
+  for byte in @ranked_bytes {
+    if not rest.has(byte) { continue }
+    probes.push(byte)
+    rest = rest.without(@groups[byte])
+    if rest.is_empty() { break }
+  }
+
+  probes
+}
+
+// Returns the unequal actions that the two states give, each with the events that it's given for.
+pub fn Pairing.mismatches(self, pair: Pair) -> Map<Change, EventSet> {
+  var found = Map<Change, EventSet>()
+  at_end = @change(pair, none)
+  if @differs(at_end) { found[at_end] = EventSet { has_end: true } }
+  for byte in @probes_among(ByteSet.empty().complement()) {
+    change = @change(pair, byte)
+    if not @differs(change) { continue }
+    edit given_for = found.get_or_insert(change, EventSet {})
+    given_for.bytes = given_for.bytes.union(@groups[byte])
+  }
+
+  found
+}
