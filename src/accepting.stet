@@ -1,7 +1,7 @@
 // Reads an accept file, and says which differences it means. README.md describes its lines.
 import ./byte_sets { ByteSet }
 import ./events { EventSet }
-import ./pairs { Change, Pair }
+import ./pairs { Change, Mismatch, Pair }
 import ./tables { Action, Event, State, Table }
 import ./tokens { Line, Mistake }
 
@@ -33,6 +33,20 @@ pub fn AcceptFile.events_for(self, ruling: Ruling, change: Change) -> EventSet {
   }
 
   matched
+}
+
+// Returns the numbers of the lines that match none of these, in order.
+pub fn AcceptFile.unused_lines(self, mismatches: [Mismatch]) -> List<Int> {
+  var reached = Map.of(@entries, entry => (entry.pattern, EventSet {}))
+  for mismatch in mismatches {
+    for pattern in patterns_for(mismatch.change) {
+      if edit reached.get(pattern) is some(so_far) { so_far = so_far.union(mismatch.events) }
+    }
+  }
+
+  @entries
+    .filter(entry => not entry.events.overlaps(reached[entry.pattern]))
+    .map(entry => entry.line)
 }
 
 fn patterns_for(change: Change) -> [Pattern; 4] {

@@ -13,3 +13,7 @@ pub fn EventSet.union(self, other: EventSet) -> EventSet {
 
   EventSet { bytes: @bytes.union(other.bytes), has_end: @has_end or other.has_end }
 }
+
+pub fn EventSet.overlaps(self, other: EventSet) -> Bool {
+  (@has_end and other.has_end) or not @bytes.intersection(other.bytes).is_empty()
+}

@@ -9,6 +9,9 @@ pub data Pair { left: State, right: State }
 // A state of each table, and an action that each gives there.
 pub data Change { pair: Pair, left_action: Action, right_action: Action }
 
+// Unequal actions, and the events that they're given for.
+pub data Mismatch { change: Change, events: EventSet }
+
 pub type Pairing {
   pub readonly left: read Table,
   pub readonly right: read Table,
