@@ -3,10 +3,12 @@ import cli
 import io
 import system
 import unix
+import ./accepting { AcceptFile }
 import ./notation
 import ./outputs
 import ./packed
-import ./reports
+import ./reports { Source }
+import ./reviews
 import ./shrinking
 import ./tables { Table }
 import ./tracing { ChunkSize, Style, Tracer }
@@ -23,6 +25,7 @@ type Command =
   | trace(source: cli.File, Trace)  // feed a sample through a table
 
 data Compare {
+  all: Bool,       // list every difference
   out: cli.File?,  // save the input that shows a difference
 }
 
@@ -50,10 +53,10 @@ type Stream = output | error
 const exit_different: u8 = 1
 const exit_trouble: u8 = 2
 
-// Nothing is saved until its name has been found not to lead to any table that was read.
+// Nothing is saved until its name has been found not to lead to any file that was read.
 claim before io.save_or_print(out, _) {
   out is some(path)
-    and every load(file) returned _ { io.is_same_file(path, file.path()) returned false }
+    and every io.reader(input) returned _ { io.is_same_file(path, input) returned false }
 }
 
 claim never uses files except [files.read, io.save_or_print]
@@ -99,7 +102,11 @@ fn main() -> u8 {
 // Returns the exit code.
 fn run(command: Command) -> u8 {
   match command {
-    :compare(before, after, options) => run_compare(before, after, options)
+    :compare(before, after, options) => if options.all {
+      run_review(before, after, options)
+    } else {
+      run_compare(before, after, options)
+    }
     :shrink(source) => run_shrink(source)
     :pack(source, options) => run_pack(source, options)
     :trace(source, options) => run_trace(source, options)
@@ -134,12 +141,7 @@ fn run_compare(left_file: cli.File, right_file: cli.File, options: Compare) -> u
   left = load(left_file)
   right = load(right_file)
   if options.out is some(out) { refuse_to_overwrite(out, [left_file, right_file]) }
-  stream: Stream = if options.out is some(out) and leads_to(out, :output) {
-    :error
-  } else {
-    :output
-  }
-
+  stream = verdict_stream(options)
   match verdicts.compare(left, right) {
     :equivalent => {
       print(stream, reports.equivalent)
@@ -151,6 +153,30 @@ fn run_compare(left_file: cli.File, right_file: cli.File, options: Compare) -> u
       exit_different
     }
   }
+}
+
+fn run_review(left_file: cli.File, right_file: cli.File, options: Compare) -> u8 {
+  refuse_same_pipe(left_file.path(), right_file.path())
+  left = load_source(left_file)
+  right = load_source(right_file)
+  if options.out is some(out) { refuse_to_overwrite(out, [left_file, right_file]) }
+  stream = verdict_stream(options)
+
+  review = reviews.review(left.table, right.table, AcceptFile.empty())
+  if options.out is some(out) and review.differences.first() is some(first) {
+    save(out, review.input_for(first))
+  }
+
+  for found in review.differences {
+    print(stream, reports.listed(review.input_for(found), found, left, right))
+  }
+
+  print(stream, reports.closing(review))
+  if review.differences.is_empty() { 0 } else { exit_different }
+}
+
+fn verdict_stream(options: Compare) -> Stream {
+  if options.out is some(out) and leads_to(out, :output) { :error } else { :output }
 }
 
 fn run_shrink(file: cli.File) -> u8 {
@@ -207,27 +233,33 @@ fn run_trace(file: cli.File, options: Trace) -> u8 {
   0
 }
 
+fn load(file: cli.File) -> Table { load_source(file).table }
+
 // Reads a table in either form. The file may be a pipe, as in `<(git show main:json.table)`.
-fn load(file: cli.File) -> Table {
+fn load_source(file: cli.File) -> Source {
   // The table is read from all of this file's bytes.
   claim before io.reader(path) { path == file.path() }
   claim if succeeds {
     any io.Reader.read_all returned whole {
-      result
+      result.table
         == if packed.looks_packed(whole) { packed.decode(whole) } else { notation.parse(whole) }
     }
   }
 
   contents = io.reader(file.path()).read_all()
   if packed.looks_packed(contents) {
-    return packed.decode(contents) catch damage {
+    decoded = packed.decode(contents) catch damage {
       fail Trouble { message: "{file.text()}: can't read this packed table: {damage.message}" }
     }
+
+    return Source { name: file.text(), table: decoded, lines: none }
   }
 
-  notation.parse(contents) catch mistake {
+  parsed = notation.parse_with_lines(contents) catch mistake {
     fail Trouble { message: "{file.text()}:{mistake.line}: {mistake.message}" }
   }
+
+  Source { name: file.text(), table: parsed.table, lines: parsed.lines }
 }
 
 // Fails if the text can't be written, so that a lost verdict is never taken for one.

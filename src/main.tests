@@ -202,6 +202,8 @@ test "every command refuses a bad table, and prints and saves nothing" with scen
       "compare bad numbers -o saved",
       "compare numbers bad -o saved",
       "compare bad bad",
+      "compare --all bad numbers -o saved",
+      "compare --all numbers bad -o saved",
       "shrink bad",
       "pack bad -o saved",
       "trace bad sample",
@@ -275,9 +277,121 @@ test "a bad table, file or option exits with 2" with scenarios {
 
 test "a reader that goes away ends the tool with 141" with scenarios {
   with_tool(() => {
-    process =
-      start_command(each("trace numbers sample", "compare numbers overtuned", "shrink tuned"))
+    process = start_command(
+      each(
+        "trace numbers sample",
+        "compare numbers overtuned",
+        "compare --all numbers overtuned",
+        "shrink tuned",
+      )
+    )
     process.close_output()
     expect process.wait_for_exit(1m) == 141
+  })
+}
+
+const old_table = """
+  start top
+  state top
+    '0'..'9' -> num begin
+    ' ' -> top
+    else -> dead error
+  state num
+    '0'..'9' -> num
+    ' ' -> top emit
+    else -> dead error
+    end emit
+  state dead
+    else -> dead
+  """
+
+const new_table = """
+  start top
+  state top
+    '0'..'9' -> num begin
+    ' ' -> top
+    '-' -> sign
+    '+' -> top
+    else -> dead error
+  state sign
+    '0'..'9' -> num begin
+    else -> dead error
+  state num
+    '0'..'9' '_' 'A'..'F' -> num
+    'e' -> num
+    ' ' -> top emit
+    else -> dead error
+  state dead
+    else -> dead
+  """
+
+// Adds a table and two changed versions of it to the machine's files.
+fn with_changes(scene: fn()) {
+  with_tool(() => {
+    write_file("old.table", old_table)
+    write_file("new.table", new_table)
+    write_file("renamed.table", old_table.replace("begin", "open").replace("top emit", "top"))
+    scene()
+  })
+}
+
+test "--all lists each difference with its lines, shortest input first" with scenarios {
+  with_changes(() => {
+    expect run_command("compare --all old.table new.table") == prints(1, [
+      `different: a shortest input that shows it is "0" (1 byte)`,
+      "at its end:",
+      "  old.table:10: state num gives emit",
+      "  new.table:11: state num gives no action",
+      "  allow num num end -> emit -",
+      `different: a shortest input that shows it is "+" (1 byte)`,
+      "on its last byte, '+':",
+      "  old.table:5: state top gives error",
+      "  new.table:6: state top gives no action",
+      "  allow top top '+' '-' -> error -",
+      `different: a shortest input that shows it is "0e" (2 bytes)`,
+      "on its last byte, 'e':",
+      "  old.table:9: state num gives error",
+      "  new.table:13: state num gives no action",
+      "  allow num num 'A'..'F' '_' 'e' -> error -",
+      "3 differences",
+    ])
+  })
+}
+
+test "--all gives no line numbers for a packed table" with scenarios {
+  with_changes(() => {
+    expect run_command("pack old.table --out old.packed").exit_code == 0
+    expect run_command("compare --all old.packed renamed.table") == prints(1, [
+      `different: a shortest input that shows it is "0" (1 byte)`,
+      "on its last byte, '0':",
+      "  old.packed: state s0 gives begin",
+      "  renamed.table:3: state top gives open",
+      "  allow s0 top '0'..'9' -> begin open",
+      "1 difference",
+    ])
+  })
+}
+
+test "--all gives equivalent tables the usual verdict, and saves nothing" with scenarios {
+  with_tool(() => {
+    expect run_command("compare --all numbers tuned -o sample")
+      == run_command("compare numbers tuned")
+    expect read_file("sample") == "-1 2."
+  })
+}
+
+test "--all saves the first input, and counts with commas" with scenarios {
+  with_tool(() => {
+    var tree = "start s0\n"
+    for state in 0..1204 {
+      tree.add("state s{state}\n'a' -> s{(2 * state + 1) % 1204}\n")
+      tree.add("else -> s{(2 * state + 2) % 1204}\nend x\n")
+    }
+
+    write_file("tree", tree)
+    write_file("quiet", "start a\nstate a\nelse -> a")
+    expect run_command("compare --all quiet tree -o sample").stdout
+      .ends_with("\n1,204 differences\n")
+    expect read_file("sample") == ""
   })
 }

@@ -1,11 +1,18 @@
 // The words that a reviewer reads.
 import printf
+import ./notation { Lines }
+import ./reviews { Difference, Review }
 import ./shrinking { Shrunk }
 import ./spelling
-import ./tables { Table }
+import ./tables { Event, State, Table }
 import ./verdicts
 
 pub const equivalent = "equivalent: the actions match on every input, including at its end\n"
+
+const accepted = "accepted: every difference that was reached is meant\n"
+
+// A table and the file that it was read from. A packed one has no lines.
+pub data Source { name: Text, table: Table, lines: Lines? }
 
 // An action that a table gave, and the state that it was in.
 type Reaction { state: Text, action: Text }
@@ -21,16 +28,20 @@ pub fn difference(input: [u8], left_name: Str, left: Table, right_name: Str, rig
       and has_side(right_name, right, input, at)
   }
 
-  size = input.size.with_noun("byte", "bytes")
-  var text = "different: a shortest input that shows it is {spelling.of_bytes(input)} ({size})\n"
   at = parting_offset(input, left, right)
-  if input.get(at) is some(byte) {
-    text.add("on its last byte, {spelling.of_byte(byte)}:\n")
-  } else {
-    text.add("at its end:\n")
+  heading(input, input.get(at))
+    + side(left_name, reaction(left, input, at))
+    + side(right_name, reaction(right, input, at))
+}
+
+fn heading(input: [u8], shown_on: Event) -> Text {
+  size = input.size.with_noun("byte", "bytes")
+  place = match shown_on {
+    some(byte) => "on its last byte, {spelling.of_byte(byte)}"
+    none => "at its end"
   }
 
-  "{text}{side(left_name, reaction(left, input, at))}{side(right_name, reaction(right, input, at))}"
+  "different: a shortest input that shows it is {spelling.of_bytes(input)} ({size})\n{place}:\n"
 }
 
 // Whether a line was written that gives this name to the table's reaction at this offset.
@@ -76,18 +87,47 @@ fn reaction(source: Table, input: [u8], at: Size) -> Reaction {
     state = source.step(state, byte).next
   }
 
-  action = if input.get(at) is some(byte) {
-    source.step(state, byte).action
-  } else {
-    source.end_actions[state]
-  }
+  reaction_to(source, state, input.get(at))
+}
 
+fn reaction_to(source: Table, state: State, event: Event) -> Reaction {
+  action = source.action_for(state, event)
   Reaction { state: source.state_names[state], action: source.action_names[action] }
 }
 
 fn side(file_name: Str, given: Reaction) -> Text {
   action = if given.action.is_empty() { "no action" } else { given.action[..] }
   "  {printf.replace_control_chars(file_name)}: state {given.state} gives {action}\n"
+}
+
+// Describes one of a review's differences, and gives the line that would accept it.
+pub fn listed(input: [u8], found: Difference, left: Source, right: Source) -> Text {
+  pair = found.change.pair
+  before = reaction_to(left.table, pair.left, found.shown_on)
+  after = reaction_to(right.table, pair.right, found.shown_on)
+  events = if found.shown_on is none { "end" } else { spelling.of_set(found.events.bytes) }
+  actions = "{name_or_dash(before.action)} {name_or_dash(after.action)}"
+  heading(input, found.shown_on)
+    + side(left.place_of(pair.left, found.shown_on), before)
+    + side(right.place_of(pair.right, found.shown_on), after)
+    + "  allow {before.state} {after.state} {events} -> {actions}\n"
+}
+
+fn name_or_dash(action: Str) -> Str {
+  if action.is_empty() { "-" } else { action }
+}
+
+// Returns FILE:LINE, or just FILE for a packed table.
+fn Source.place_of(self, state: State, event: Event) -> Text {
+  lines = @lines else return @name
+  "{@name}:{lines.number_for(state, event)}"
+}
+
+// Returns the line that comes after a review's differences.
+pub fn closing(review: Review) -> Text {
+  if review.is_equivalent { return equivalent }
+  if review.differences.is_empty() { return accepted }
+  "{review.differences.size.with_noun("difference", "differences")}\n"
 }
 
 // Says how much packing saved.

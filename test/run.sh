@@ -65,6 +65,7 @@ if [ -w /dev/full ]; then
   expect_exit 2 sh -c '"$PROGRAM" compare quotes packed > /dev/full'
   expect_exit 2 sh -c '"$PROGRAM" compare quotes lax > /dev/full'
   expect_exit 2 sh -c '"$PROGRAM" compare quotes lax --out /dev/stdout 2> /dev/full'
+  expect_exit 2 sh -c '"$PROGRAM" compare --all quotes lax > /dev/full'
   expect_exit 2 sh -c '"$PROGRAM" shrink quotes > /dev/full'
   expect_exit 2 sh -c '"$PROGRAM" trace quotes sample > /dev/full'
 fi

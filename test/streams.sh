@@ -15,7 +15,7 @@ run() {
 }
 
 failures=0
-for command in 'compare quiet loud' 'compare quiet quiet' 'pack loud'; do
+for command in 'compare quiet loud' 'compare quiet quiet' 'compare --all quiet loud' 'pack loud'; do
   : > expected_saved
   run expected_saved > expected_words 2>&1
   mv code expected_code
