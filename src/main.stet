@@ -11,6 +11,7 @@ import ./reports { Source }
 import ./reviews
 import ./shrinking
 import ./tables { Table }
+import ./tokens { Mistake }
 import ./tracing { ChunkSize, Style, Tracer }
 import ./verdicts
 
@@ -25,8 +26,9 @@ type Command =
   | trace(source: cli.File, Trace)  // feed a sample through a table
 
 data Compare {
-  all: Bool,       // list every difference
-  out: cli.File?,  // save the input that shows a difference
+  all: Bool,          // list every difference
+  accept: cli.File?,  // list every difference except the meant ones in this file
+  out: cli.File?,     // save the input that shows a difference
 }
 
 data Pack {
@@ -102,7 +104,7 @@ fn main() -> u8 {
 // Returns the exit code.
 fn run(command: Command) -> u8 {
   match command {
-    :compare(before, after, options) => if options.all {
+    :compare(before, after, options) => if options.all or options.accept is not none {
       run_review(before, after, options)
     } else {
       run_compare(before, after, options)
@@ -157,12 +159,25 @@ fn run_compare(left_file: cli.File, right_file: cli.File, options: Compare) -> u
 
 fn run_review(left_file: cli.File, right_file: cli.File, options: Compare) -> u8 {
   refuse_same_pipe(left_file.path(), right_file.path())
+  if options.accept is some(file) {
+    refuse_same_pipe(left_file.path(), file.path())
+    refuse_same_pipe(right_file.path(), file.path())
+  }
+
   left = load_source(left_file)
   right = load_source(right_file)
-  if options.out is some(out) { refuse_to_overwrite(out, [left_file, right_file]) }
-  stream = verdict_stream(options)
+  accepted = match options.accept {
+    some(file) => load_accept_file(file, left.table, right.table)
+    none => AcceptFile.empty()
+  }
 
-  review = reviews.review(left.table, right.table, AcceptFile.empty())
+  if options.out is some(out) {
+    refuse_to_overwrite(out, [left_file, right_file])
+    if options.accept is some(file) { refuse_to_overwrite(out, [file], "the accept file") }
+  }
+
+  stream = verdict_stream(options)
+  review = reviews.review(left.table, right.table, accepted)
   if options.out is some(out) and review.differences.first() is some(first) {
     save(out, review.input_for(first))
   }
@@ -172,6 +187,10 @@ fn run_review(left_file: cli.File, right_file: cli.File, options: Compare) -> u8
   }
 
   print(stream, reports.closing(review))
+  if options.accept is some(file) {
+    print(stream, reports.unused(file.text(), review.unused_lines))
+  }
+
   if review.differences.is_empty() { 0 } else { exit_different }
 }
 
@@ -255,11 +274,17 @@ fn load_source(file: cli.File) -> Source {
     return Source { name: file.text(), table: decoded, lines: none }
   }
 
-  parsed = notation.parse_with_lines(contents) catch mistake {
-    fail Trouble { message: "{file.text()}:{mistake.line}: {mistake.message}" }
-  }
-
+  parsed = notation.parse_with_lines(contents) catch mistake { fail mistake_in(file, mistake) }
   Source { name: file.text(), table: parsed.table, lines: parsed.lines }
+}
+
+fn load_accept_file(file: cli.File, left: Table, right: Table) -> AcceptFile {
+  contents = io.reader(file.path()).read_all()
+  accepting.parse(contents, left, right) catch mistake { fail mistake_in(file, mistake) }
+}
+
+fn mistake_in(file: cli.File, mistake: Mistake) -> Trouble {
+  Trouble { message: "{file.text()}:{mistake.line}: {mistake.message}" }
 }
 
 // Fails if the text can't be written, so that a lost verdict is never taken for one.
@@ -296,8 +321,8 @@ fn refuse_same_pipe(first: Path, second: Path) {
   }
 }
 
-fn refuse_to_overwrite(out: cli.File, inputs: [cli.File]) {
+fn refuse_to_overwrite(out: cli.File, inputs: [cli.File], what: Str = "a table") {
   if inputs.any(input => io.is_same_file(out.path(), input.path())) {
-    fail Trouble { message: "{out.text()}: --out would overwrite a table that's being read" }
+    fail Trouble { message: "{out.text()}: --out would overwrite {what} that's being read" }
   }
 }

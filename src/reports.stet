@@ -130,6 +130,11 @@ pub fn closing(review: Review) -> Text {
   "{review.differences.size.with_noun("difference", "differences")}\n"
 }
 
+pub fn unused(file_name: Str, line_numbers: [Int]) -> Text {
+  name = printf.replace_control_chars(file_name)
+  line_numbers.map(number => "unused: {name}:{number}\n").join("")
+}
+
 // Says how much packing saved.
 pub fn packing(shrunk: Shrunk, packed_size: Size) -> Text {
   before = shrunk.homes.size

@@ -66,6 +66,11 @@ test "a file's name can't add a line to a report, or change the terminal" {
   expect report.lines().size == 4 and not report.has(0x1b)
 }
 
+test "an accept file's name can't add a line either" {
+  text = unused("a\naccepted\u{1b}[2J", [1204])
+  expect text.lines().size == 1 and not text.has(0x1b) and text.ends_with(":1204\n")
+}
+
 test "a summary of packing counts in the singular too" {
   expect packing(shrinking.shrink(chain(0, "else -> s0")), 17)
     == "packed 1 state into 1 (0 merged, 0 unreachable) and 1 byte class, in 17 bytes"

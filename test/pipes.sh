@@ -1,5 +1,5 @@
 #!/bin/sh
-# A pipe can be read only once, so a command refuses to take both of its inputs from the same one.
+# A pipe can be read only once, so a command refuses to take two of its inputs from the same one.
 set -u
 
 printf 'start s\nstate s\n  else -> s\n' > table
@@ -42,6 +42,9 @@ each_command() {
   for first in $1; do
     for second in $1; do
       check_untouched "$2" "compare $first $second --out saved"
+      check_untouched "$2" "compare $first $second --all --out saved"
+      check_untouched "$2" "compare $first table --accept $second --out saved"
+      check_untouched "$2" "compare table $first --accept $second --out saved"
     done
 
     for sample in $1 - ''; do
@@ -102,5 +105,12 @@ for command in compare trace; do
     check "fill named; cat table | run trace named $sample; wait"
   done
 done
+
+# An accept file can be a pipe of its own.
+printf 'start s\nstate s\n  else -> s\n  end x\n' > changed
+echo 'allow s s end -> - x' > meant
+echo 'accepted: every difference that was reached is meant' > expected_out
+check 'cat meant | run compare table changed --accept /dev/stdin'
+check 'fill named; cat meant | run compare named changed --accept /dev/stdin; wait'
 
 [ "$failures" = 0 ]

@@ -5,6 +5,7 @@ set -u
 
 printf 'start a\nstate a\nelse -> a\n' > quiet
 printf 'start a\nstate a\n0xff -> a high\nelse -> a\n' > loud
+echo 'allow a a end -> - high' > unused
 ln -s /dev/stdout to_stdout
 ln -s /dev/stderr to_stderr
 
@@ -15,7 +16,9 @@ run() {
 }
 
 failures=0
-for command in 'compare quiet loud' 'compare quiet quiet' 'compare --all quiet loud' 'pack loud'; do
+for command in 'compare quiet loud' 'compare quiet quiet' 'compare --all quiet loud' \
+  'compare --accept=unused quiet loud' 'pack loud'
+do
   : > expected_saved
   run expected_saved > expected_words 2>&1
   mv code expected_code
