@@ -1,13 +1,44 @@
-// Finds the states of a table that behave alike, by Hopcroft's method, in time n × classes × log n.
+// Finds the states that behave alike, by Hopcroft's method, in time n × classes × log n.
 //
 // States start out in blocks by the actions that they give at once. A block is split whenever a
 // byte takes some of its states into a given block, the splitter, and the others elsewhere.
-import ./tables { Action, State, Table }
+import ./joint { Joint }
+import ./tables { Action, ClassCount, State, Step, Table }
 
 pub type BlockId = u32
 
+// The steps and end actions of one table, or of two that are seen as one.
+type Rows { class_count: ClassCount, steps: [Step], end_actions: [Action] }
+
+fn Rows.state_count(self) -> Size { @end_actions.size }
+
+fn Rows.row(self, state: State) -> [Step] {
+  first = Int(state) * @class_count
+  @steps[first..first + @class_count]
+}
+
 // Returns each state's block. Two states share one exactly if no input tells them apart.
 pub fn find_blocks(source: Table) -> List<BlockId> {
+  refine(Rows {
+    class_count: source.class_count,
+    steps: source.steps,
+    end_actions: source.end_actions,
+  })
+}
+
+// The same, for the states of two tables together.
+pub fn find_joint_blocks(both: Joint) -> List<BlockId> {
+  var steps = List<Step>()
+  steps.reserve(both.state_count() * both.probes.size)
+  for state in 0..both.state_count() {
+    for byte in both.probes { steps.push(both.step(State(state), byte)) }
+  }
+
+  end_actions = List.filled_by(both.state_count(), state => both.end_action(State(state)))
+  refine(Rows { class_count: both.probes.size, steps, end_actions })
+}
+
+fn refine(source: Rows) -> List<BlockId> {
   var partition = Partition.new(blocks_by_actions(source))
   arrivals = Arrivals.new(source)
   var by_class = List.filled(source.class_count, List<State>()), classes_met = List<u8>()
@@ -37,7 +68,7 @@ pub fn find_blocks(source: Table) -> List<BlockId> {
 }
 
 // Numbers the blocks from 0, with no gaps.
-fn blocks_by_actions(source: Table) -> List<BlockId> {
+fn blocks_by_actions(source: Rows) -> List<BlockId> {
   var known = Map<List<Action>, Bool>(), actions = List<Action>(), blocks = List<BlockId>()
   for state, end_action in source.end_actions {
     actions.clear()
@@ -54,7 +85,7 @@ type Arrival { from: State, class: u8 }
 // Every step of a table, sorted by the state that it leads to.
 type Arrivals { all: List<Arrival>, starts: List<Int> }
 
-fn Arrivals.new(source: Table) -> Arrivals {
+fn Arrivals.new(source: Rows) -> Arrivals {
   // Each start begins at the end of its state's run, and moves down as the run is filled.
   var starts = List.filled(source.state_count() + 1, 0)
   for step in source.steps { starts[step.next] += 1 }

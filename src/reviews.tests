@@ -53,3 +53,36 @@ test "the random reviews are varied enough to mean something" {
 
   expect seen == Set<Text>.of(["equivalent", "accepted", "unused", "many", "deep", "uncovered"])
 }
+
+// Returns a table that behaves the same, and also counts the bytes in a ring of this size.
+fn counting(plain: Model, period: Int) -> Model {
+  size = plain.states.size
+  states = List.filled_by(size * period, number => {
+    var state = copy plain.states[number % size]
+    shift = (number / size + 1) % period * size
+    for _, edit move in state.rules { move.next += shift }
+    state.otherwise.next += shift
+    state
+  })
+
+  Model { start: plain.start, states }
+}
+
+test "a review agrees with the model when pairs outnumber states" (seed: u32) {
+  var rng = random.new(seed)
+  (first, second) = model_reviews.changed_tables(seed, false)
+  (a, b) = (counting(first, 2), counting(second, 3))
+  _ = checked_review(a, b, model_reviews.random_lines(first, second, edit rng))
+}
+
+// Gives `action` for a first byte of '!', and then counts bytes in a ring of states.
+fn ring(size: Int, action: Str) -> Table {
+  var text = "start top\nstate top\n'!' -> s0 {action}\nelse -> s0\n"
+  for state in 0..size { text.add("state s{state}\nelse -> s{(state + 1) % size}\n") }
+  notation.parse(text)
+}
+
+test "a hundred million pairs that lead to no difference aren't visited" {
+  found = review(ring(10_007, "x"), ring(10_009, "y"), AcceptFile.empty())
+  expect found.differences.map(difference => found.input_for(difference)) == [['!']]
+}

@@ -2,11 +2,13 @@
 // differ, by visiting pairs of states breadth first.
 //
 // Unlike search.stet, this can't skip a pair because another one stands for it, since each pair's
-// differences are listed under its own states. So it may take m × n pairs.
+// differences are listed under its own states. It can only skip twins, beyond which there's no
+// difference. So tables of m and n states may take m × n pairs.
 import ./accepting { AcceptFile }
 import ./byte_sets { ByteSet }
 import ./pairs { Mismatch, Pair, Pairing }
 import ./tables { Event }
+import ./twins { Twins }
 
 // A pair's first input has `depth` bytes. It ends with `byte`, from the pair at position `from`.
 type Visit { depth: u32, from: u32, byte: u8 }
@@ -17,11 +19,21 @@ pub type Walk { visits: Map<Pair, Visit>, pub readonly mismatches: List<Mismatch
 pub fn Walk.empty() -> Walk { Walk { visits: Map(), mismatches: [] } }
 
 pub fn explore(both: Pairing, accepted: AcceptFile) -> Walk {
-  var walk = Walk.empty(), at = 0
+  var walk = Walk.empty(), known_twins: Twins? = none, at = 0
   walk.visits[both.start()] = Visit { depth: 0, from: 0, byte: 0 }
   while at < walk.visits.size {
-    followed = inspect(both, accepted, walk.visits.key_at(at), edit walk.mismatches)
-    follow(both, at, followed, edit walk.visits)
+    // Finding twins costs more than most walks do, so it waits until pairs outnumber states.
+    if known_twins is none
+        and walk.visits.size > both.left.state_count() + both.right.state_count() {
+      known_twins = Twins.find(both.left, both.right)
+    }
+
+    pair = walk.visits.key_at(at)
+    if known_twins?.has(pair) != true {
+      followed = inspect(both, accepted, pair, edit walk.mismatches)
+      follow(both, at, followed, edit walk.visits)
+    }
+
     at += 1
   }
 

@@ -44,6 +44,28 @@ expect_same "$("$PROGRAM" trace marked shown --actions)" "499999 end mark"
 expect_same "$(cat summary)" "packed 1,000,000 states into 500,000 (500,000 merged, 0 unreachable) \
 and 1 byte class, in 1,312,522 bytes"
 
+# A few changed actions among a million states are all listed.
+code=0
+"$PROGRAM" compare --all million marked > out || code=$?
+expect_same "$code" 1
+expect_same "$(grep -v '^different' out)" "at its end:
+  million:1000000: state s499999 gives no action
+  marked:1000002: state s499999 gives mark
+  allow s499999 s499999 end -> - mark
+at its end:
+  million:2000000: state s999999 gives no action
+  marked:2000003: state s999999 gives mark
+  allow s999999 s999999 end -> - mark
+2 differences"
+
+# The half trillion pairs aren't visited for a list, even if they lie behind a difference.
+"$PROGRAM" compare --all million prime > out
+{ printf 'start top\nstate top\nelse -> s0 begin\n'; sed 1d million; } > begins
+{ printf 'start top\nstate top\nelse -> s0 open\n'; sed 1d prime; } > opens
+echo 'allow * * 0x00..0xff -> begin open' > meant
+expect_same "$("$PROGRAM" compare begins opens --accept meant)" \
+  "accepted: every difference that was reached is meant"
+
 wide 2003 1 > narrow
 wide 2003 3 > tripled
 "$PROGRAM" compare narrow tripled > out
@@ -87,6 +109,15 @@ awk 'BEGIN {
 "$PROGRAM" pack tree --out a 2> summary
 expect_same "$(cut -d ' ' -f 2-12 summary)" \
   "100,001 states into 100,001 (0 merged, 0 unreachable) and 6 byte"
+
+# With every action renamed, it takes an accept file with a line for each state.
+sed 's/ a\([0-9]*\)$/ b\1/' tree > renamed
+code=0
+"$PROGRAM" compare --all tree renamed > out || code=$?
+expect_same "$code $(tail -n 1 out)" "1 100,001 differences"
+grep '^  allow' out > meant
+expect_same "$("$PROGRAM" compare tree renamed --accept meant)" \
+  "accepted: every difference that was reached is meant"
 
 # A sample streams through a pipe, whose reads don't line up with the chunks.
 head -c 99999999 /dev/zero | "$PROGRAM" trace packed --actions --chunk 1000003 > out
