@@ -9,6 +9,8 @@ pub fn ByteSet.empty() -> ByteSet {
   ByteSet { words: [0; 4] }
 }
 
+pub fn ByteSet.full() -> ByteSet { ByteSet.empty().complement() }
+
 pub fn ByteSet.of_range(low: u8, high: u8) -> ByteSet {
   claim every byte: u8 { result.has(byte) == (low <= byte <= high) }
 

@@ -19,6 +19,9 @@ pub type Pairing {
 
   // For each byte, the ones that neither table tells from it.
   groups: List<ByteSet>,
+
+  // The probes among all of the bytes, which are what most pairs need.
+  probes: List<u8>,
 }
 
 pub fn Pairing.new(left: Table, right: Table) -> Pairing {
@@ -28,7 +31,9 @@ pub fn Pairing.new(left: Table, right: Table) -> Pairing {
     in_left[left.class_of[byte]].intersection(in_right[right.class_of[byte]])
   })
 
-  Pairing { left, right, ranked_bytes: joint.ranked_bytes(), groups }
+  ranked_bytes = joint.ranked_bytes()
+  probes = choose_probes(ranked_bytes, groups, ByteSet.full())
+  Pairing { left, right, ranked_bytes, groups, probes }
 }
 
 pub fn Pairing.start(self) -> Pair { Pair { left: @left.start, right: @right.start } }
@@ -51,12 +56,15 @@ pub fn Pairing.differs(self, change: Change) -> Bool {
 
 // Returns the first of these bytes from each group that neither table tells apart, in rank order.
 pub fn Pairing.probes_among(self, bytes: ByteSet) -> List<u8> {
+  if bytes == ByteSet.full() { @probes } else { choose_probes(@ranked_bytes, @groups, bytes) }
+}
+
+fn choose_probes(ranked_bytes: [u8], groups: [ByteSet], bytes: ByteSet) -> List<u8> {
   var probes = List<u8>(), rest = bytes
-  for byte in @ranked_bytes {
+  for byte in ranked_bytes {
     if not rest.has(byte) { continue }
     probes.push(byte)
-    rest = rest.without(@groups[byte])
-    if rest.is_empty() { break }
+    rest = rest.without(groups[byte])
   }
 
   probes
@@ -67,7 +75,7 @@ pub fn Pairing.mismatches(self, pair: Pair) -> Map<Change, EventSet> {
   var found = Map<Change, EventSet>()
   at_end = @change(pair, none)
   if @differs(at_end) { found[at_end] = EventSet { has_end: true } }
-  for byte in @probes_among(ByteSet.empty().complement()) {
+  for byte in @probes {
     change = @change(pair, byte)
     if not @differs(change) { continue }
     edit given_for = found.get_or_insert(change, EventSet {})

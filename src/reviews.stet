@@ -38,7 +38,7 @@ fn unmeant(both: Pairing, accepted: AcceptFile, mismatches: [Mismatch]) -> List<
     }
 
     bytes = mismatch.events.bytes.without(meant.bytes)
-    if both.probes_among(bytes).first() is some(first) {
+    if both.ranked_bytes.first_where(byte => bytes.has(byte)) is some(first) {
       differences.push(Difference { change, events: EventSet { bytes }, shown_on: first })
     }
   }

@@ -60,8 +60,12 @@ fn inspect(
 fn follow(both: Pairing, from: Size, bytes: ByteSet, edit visits: Map<Pair, Visit>) {
   pair = visits.key_at(from)
   depth = visits.value_at(from).depth + 1
+  var previous = pair
   for byte in both.probes_among(bytes) {
-    _ = visits.position_or_insert(both.next(pair, byte), Visit { depth, from: u32(from), byte })
+    next = both.next(pair, byte)
+    if next == previous { continue }  // This saves most lookups in a sparse table.
+    _ = visits.position_or_insert(next, Visit { depth, from: u32(from), byte })
+    previous = next
   }
 }
 
