@@ -16,6 +16,23 @@ data Entry { line: Int, ruling: Ruling, pattern: Pattern, events: EventSet }
 
 // The index keeps a lookup quick even if a very long list was pasted into the file.
 pub type AcceptFile { entries: List<Entry>, index: Map<(Ruling, Pattern), EventSet> }
+  claim every key: (Ruling, Pattern), event: Event {
+    (@index.get(key) is some(indexed) and indexed.has(event)) == any entry in @entries {
+      (entry.ruling, entry.pattern) == key and entry.events.has(event)
+    }
+  }
+
+// The meaning of an accept file: whether a line with this ruling matches the change on this event.
+pub spec fn AcceptFile.says(self, ruling: Ruling, change: Change, event: Event) -> Bool {
+  any entry in @entries {
+    entry.ruling == ruling
+      and (entry.pattern.left is none or entry.pattern.left == change.pair.left)
+      and (entry.pattern.right is none or entry.pattern.right == change.pair.right)
+      and entry.pattern.left_action == change.left_action
+      and entry.pattern.right_action == change.right_action
+      and entry.events.has(event)
+  }
+}
 
 pub fn AcceptFile.empty() -> AcceptFile { AcceptFile { entries: [], index: Map() } }
 
@@ -27,6 +44,8 @@ fn AcceptFile.add(edit self, entry: Entry) {
 
 // Returns the events on which a line with this ruling matches the change.
 pub fn AcceptFile.events_for(self, ruling: Ruling, change: Change) -> EventSet {
+  claim every event: Event { result.has(event) == @says(ruling, change, event) }
+
   var matched = EventSet {}
   for pattern in patterns_for(change) {
     if @index.get((ruling, pattern)) is some(more) { matched = matched.union(more) }

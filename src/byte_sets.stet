@@ -122,8 +122,22 @@ pub fn ByteSet.ranges(self) -> List<(u8, u8)> {
 
 // Returns the bytes in each of a table's classes.
 pub fn by_class(source: Table) -> List<ByteSet> {
+  claim result.size == source.class_count
+  claim every class, set in result {
+    every byte: u8 { set.has(byte) == (source.class_of[byte] == class) }
+  }
+
   var sets = List.filled(source.class_count, ByteSet.empty())
-  for byte, class in source.class_of { sets[class].add(u8(byte)) }
+  for byte, class in source.class_of {
+    invariant every number, set in sets {
+      every other: u8 {
+        set.has(other) == (other < byte and source.class_of[other] == number)
+      }
+    }
+
+    sets[class].add(u8(byte))
+  }
+
   sets
 }
 

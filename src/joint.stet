@@ -70,7 +70,7 @@ fn has_probe(left: Table, right: Table, probes: [u8], byte: u8) -> Bool {
   probes.any(probe => are_alike(left, right, probe, byte))
 }
 
-fn are_alike(left: Table, right: Table, a: u8, b: u8) -> Bool {
+pub fn are_alike(left: Table, right: Table, a: u8, b: u8) -> Bool {
   left.class_of[a] == left.class_of[b] and right.class_of[a] == right.class_of[b]
 }
 

@@ -23,6 +23,16 @@ pub type Pairing {
   // The probes among all of the bytes, which are what most pairs need.
   probes: List<u8>,
 }
+  claim every byte: u8 { @ranked_bytes.has(byte) }
+  claim @groups.size == 256
+    and every a: u8, b: u8 { @groups[a].has(b) == joint.are_alike(@left, @right, a, b) }
+  claim every byte: u8 {
+    any probe in @probes { @groups[probe].has(byte) }
+  }
+
+pub fn Pairing.has(self, pair: Pair) -> Bool {
+  pair.left < @left.state_count() and pair.right < @right.state_count()
+}
 
 pub fn Pairing.new(left: Table, right: Table) -> Pairing {
   in_left = byte_sets.by_class(left)
@@ -56,12 +66,38 @@ pub fn Pairing.differs(self, change: Change) -> Bool {
 
 // Returns the first of these bytes from each group that neither table tells apart, in rank order.
 pub fn Pairing.probes_among(self, bytes: ByteSet) -> List<u8> {
+  claim every probe in result { bytes.has(probe) }
+  claim every byte: u8 {
+    if bytes.has(byte) {
+      any probe in result { joint.are_alike(@left, @right, probe, byte) }
+    }
+  }
+
   if bytes == ByteSet.full() { @probes } else { choose_probes(@ranked_bytes, @groups, bytes) }
 }
 
 fn choose_probes(ranked_bytes: [u8], groups: [ByteSet], bytes: ByteSet) -> List<u8> {
+  proved require groups.size == 256
+    and every byte: u8 { ranked_bytes.has(byte) and groups[byte].has(byte) }
+  claim every probe in result { bytes.has(probe) }
+  claim every byte: u8 {
+    if bytes.has(byte) {
+      any probe in result { groups[probe].has(byte) }
+    }
+  }
+
   var probes = List<u8>(), rest = bytes
-  for byte in ranked_bytes {
+  for at, byte in ranked_bytes {
+    invariant every probe in probes { bytes.has(probe) }
+    invariant every done in 0..at { not rest.has(ranked_bytes[done]) }
+    invariant every other: u8 {
+      if rest.has(other) {
+        bytes.has(other)
+      } else if bytes.has(other) {
+        any probe in probes { groups[probe].has(other) }
+      }
+    }
+
     if not rest.has(byte) { continue }
     probes.push(byte)
     rest = rest.without(groups[byte])
@@ -72,10 +108,33 @@ fn choose_probes(ranked_bytes: [u8], groups: [ByteSet], bytes: ByteSet) -> List<
 
 // Returns the unequal actions that the two states give, each with the events that it's given for.
 pub fn Pairing.mismatches(self, pair: Pair) -> Map<Change, EventSet> {
+  require @has(pair)
+  claim every change, given_for in result {
+    change.pair == pair and every event: Event {
+      if given_for.has(event) { change == @change(pair, event) and @differs(change) }
+    }
+  }
+
+  claim every event: Event {
+    change = @change(pair, event)
+    if @differs(change) {
+      result.get(change) is some(given_for) and given_for.has(event)
+    }
+  }
+
   var found = Map<Change, EventSet>()
   at_end = @change(pair, none)
   if @differs(at_end) { found[at_end] = EventSet { has_end: true } }
-  for byte in @probes {
+  for at, byte in @probes {
+    invariant if @differs(at_end) { found.get(at_end)?.has_end == true }
+    invariant every done in 0..at {
+      every other: u8 {
+        if @groups[@probes[done]].has(other) and @differs(@change(pair, other)) {
+          found.get(@change(pair, other)) is some(so_far) and so_far.has(other)
+        }
+      }
+    }
+
     change = @change(pair, byte)
     if not @differs(change) { continue }
     edit given_for = found.get_or_insert(change, EventSet {})

@@ -27,6 +27,7 @@ pub data Table {
   end_actions: List<Action>,
 }
   where start < state_names.size <= u32.max_value(),
+    action_names.size <= u32.max_value(),
     steps.size == state_names.size * class_count,
     end_actions.size == state_names.size,
     every byte in 0..256 { class_of[byte] < class_count },
