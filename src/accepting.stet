@@ -24,6 +24,8 @@ pub type AcceptFile { entries: List<Entry>, index: Map<(Ruling, Pattern), EventS
 
 // The meaning of an accept file: whether a line with this ruling matches the change on this event.
 pub spec fn AcceptFile.says(self, ruling: Ruling, change: Change, event: Event) -> Bool {
+  opaque
+
   any entry in @entries {
     entry.ruling == ruling
       and (entry.pattern.left is none or entry.pattern.left == change.pair.left)

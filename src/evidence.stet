@@ -19,49 +19,17 @@ pub fn shows_agreement(both: Joint, links: [Link], limit: Int?) -> Bool {
     }
   }
 
-  if not check_links(both, links, limit) { return false }
+  if links.size != both.state_count() { return false }
+  if links.any(link => link.parent >= links.size) { return false }
   if root(links, both.left.start, 0) != root(links, both.right_start(), 0) { return false }
+  for state in 0..links.size {
+    if not check_link(both, links, limit, State(state)) { return false }
+  }
 
   prove every input: [u8] {
     if is_under(input.size, limit) { both.left.actions(input) == both.right.actions(input) }
   } by {
     starts_agree(both, links, limit, input)
-  }
-
-  true
-}
-
-// Whether the links show that each state agrees with its parent on all inputs.
-pub fn shows_links_hold(both: Joint, links: [Link]) -> Bool {
-  claim if result { links_hold(both, links) }
-
-  if not check_links(both, links, none) { return false }
-  prove every state in 0..links.size {
-    every input: [u8] {
-      both.actions_from(State(state), input) == both.actions_from(links[state].parent, input)
-    }
-  } by {
-    link_holds(both, links, none, input, State(state))
-  }
-
-  true
-}
-
-pub spec fn links_hold(both: Joint, links: [Link]) -> Bool {
-  is_forest(both, links) and every state in 0..links.size {
-    every input: [u8] {
-      both.actions_from(State(state), input) == both.actions_from(links[state].parent, input)
-    }
-  }
-}
-
-fn check_links(both: Joint, links: [Link], limit: Int?) -> Bool {
-  claim if result { all_are_justified(both, links, limit) }
-
-  if links.size != both.state_count() { return false }
-  if links.any(link => link.parent >= links.size) { return false }
-  for state in 0..links.size {
-    if not check_link(both, links, limit, State(state)) { return false }
   }
 
   true

@@ -1,37 +1,78 @@
 // Finds the twins of two tables: the pairs of states that no input tells apart.
-import ./evidence
 import ./joint { Joint }
 import ./merging
-import ./pairs { Pair }
-import ./search { Link }
-import ./tables { State, Table }
+import ./pairs { Pair, Pairing }
+import ./tables { Event, State }
 
-// Each state is linked to one that stands for all of those that behave like it.
-pub type Twins { pub readonly both: Joint, links: List<Link> }
-  claim evidence.links_hold(@both, @links)
+// Each state has a leader, which stands for all of those that behave like it. They're numbered as
+// in a Joint.
+pub type Twins { leaders: List<State>, left_count: Size }
 
-pub spec fn are_twins(left: Table, right: Table, pair: Pair) -> Bool {
-  pair.left < left.state_count() and pair.right < right.state_count() and every input: [u8] {
-    left.actions_from(pair.left, input) == right.actions_from(pair.right, input)
-  }
-}
+pub fn Twins.find(pairing: Pairing) -> Twins {
+  claim result.hide_nothing(pairing)
 
-pub fn Twins.find(left: Table, right: Table) -> Twins {
-  claim result.both.left == left and result.both.right == right
-
-  both = Joint.new(left, right)
+  both = Joint.new(pairing.left, pairing.right)
   blocks = merging.find_joint_blocks(both)
-  var leaders = List.filled(blocks.size, State(0))
-  for state, block in blocks { leaders[block] = State(state) }
+  var leader_of_block = List.filled(blocks.size, State(0))
+  for state, block in blocks { leader_of_block[block] = State(state) }
 
-  links = blocks.map(block => Link { parent: leaders[block], depth: 0 })
-  if not evidence.shows_links_hold(both, links) { panic("merged states behave differently") }
-  Twins { both, links }
+  leaders = blocks.map(block => leader_of_block[block])
+  if not all_act_as_leaders(both, leaders) { panic("merged states behave differently") }
+  found = Twins { leaders, left_count: both.left.state_count() }
+  prove every pair: Pair, event: Event { found.stay_twins(pairing, pair, event) } by {
+    found.one_event(pairing, both, pair, event)
+  }
+
+  found
 }
 
 pub fn Twins.has(self, pair: Pair) -> Bool {
-  require pair.left < @both.left.state_count(), pair.right < @both.right.state_count()
-  claim if result { are_twins(@both.left, @both.right, pair) }
+  @leaders.get(pair.left) is some(leader) and @leaders.get(@left_count + pair.right) == leader
+}
 
-  @links[pair.left].parent == @links[@both.left.state_count() + pair.right].parent
+// Merging has no proof, so this checks what it found.
+fn all_act_as_leaders(both: Joint, leaders: [State]) -> Bool {
+  leaders.size == both.state_count()
+    and every state in 0..leaders.size { acts_as_leader(both, leaders, State(state)) }
+}
+
+fn acts_as_leader(both: Joint, leaders: [State], state: State) -> Bool {
+  proved require state < leaders.size and leaders.size == both.state_count()
+
+  leader = leaders[state]
+  leader < leaders.size
+    and both.end_action(state) == both.end_action(leader)
+    and both.probes.all(byte => {
+      a = both.step(state, byte)
+      b = both.step(leader, byte)
+      a.action == b.action and leaders[a.next] == leaders[b.next]
+    })
+}
+
+// Whether twins give the same action for any event, and any byte takes them to twins.
+pub spec fn Twins.hide_nothing(self, pairing: Pairing) -> Bool {
+  every pair: Pair, event: Event { @stay_twins(pairing, pair, event) }
+}
+
+pub spec fn Twins.stay_twins(self, pairing: Pairing, pair: Pair, event: Event) -> Bool {
+  if not (pairing.has(pair) and @has(pair)) { return true }
+  if pairing.differs(pairing.change(pair, event)) { return false }
+  if event is some(byte) { @has(pairing.next(pair, byte)) } else { true }
+}
+
+proof fn Twins.one_event(self, pairing: Pairing, both: Joint, pair: Pair, event: Event) {
+  require both.left == pairing.left, both.right == pairing.right
+  require all_act_as_leaders(both, @leaders), @left_count == both.left.state_count()
+  claim @stay_twins(pairing, pair, event)
+
+  if pairing.has(pair) and @has(pair) {
+    right = State(@left_count + pair.right)
+    prove acts_as_leader(both, @leaders, pair.left) and acts_as_leader(both, @leaders, right)
+    if event is some(byte) {
+      probe = both.probe_for(byte)
+      a = both.step(pair.left, probe)
+      b = both.step(right, probe)
+      prove a.action == b.action and @leaders[a.next] == @leaders[b.next]
+    }
+  }
 }
