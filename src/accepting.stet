@@ -36,6 +36,10 @@ pub spec fn AcceptFile.says(self, ruling: Ruling, change: Change, event: Event) 
   }
 }
 
+pub spec fn AcceptFile.means(self, change: Change, event: Event) -> Bool {
+  @says(:allow, change, event) or @says(:stop, change, event)
+}
+
 pub fn AcceptFile.empty() -> AcceptFile { AcceptFile { entries: [], index: Map() } }
 
 fn AcceptFile.add(edit self, entry: Entry) {

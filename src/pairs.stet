@@ -64,6 +64,12 @@ pub fn Pairing.differs(self, change: Change) -> Bool {
   @left.action_names[change.left_action] != @right.action_names[change.right_action]
 }
 
+pub fn Pairing.first_ranked(self, bytes: ByteSet) -> u8? {
+  claim if result is some(first) { bytes.has(first) } else { bytes.is_empty() }
+
+  @ranked_bytes.first_where(byte => bytes.has(byte))
+}
+
 // Returns the first of these bytes from each group that neither table tells apart, in rank order.
 pub fn Pairing.probes_among(self, bytes: ByteSet) -> List<u8> {
   claim every probe in result { bytes.has(probe) }
