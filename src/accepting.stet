@@ -40,7 +40,11 @@ pub spec fn AcceptFile.means(self, change: Change, event: Event) -> Bool {
   @says(:allow, change, event) or @says(:stop, change, event)
 }
 
-pub fn AcceptFile.empty() -> AcceptFile { AcceptFile { entries: [], index: Map() } }
+pub fn AcceptFile.empty() -> AcceptFile {
+  claim every change: Change, event: Event { not result.means(change, event) }
+
+  AcceptFile { entries: [], index: Map() }
+}
 
 fn AcceptFile.add(edit self, entry: Entry) {
   edit indexed = @index.get_or_insert((entry.ruling, entry.pattern), EventSet {})

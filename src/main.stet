@@ -4,11 +4,12 @@ import io
 import system
 import unix
 import ./accepting { AcceptFile }
+import ./following
 import ./notation
 import ./outputs
 import ./packed
 import ./reports { Source }
-import ./reviews
+import ./reviews { Review }
 import ./shrinking
 import ./tables { Table }
 import ./tokens { Mistake }
@@ -158,6 +159,37 @@ fn run_compare(left_file: cli.File, right_file: cli.File, options: Compare) -> u
 }
 
 fn run_review(left_file: cli.File, right_file: cli.File, options: Compare) -> u8 {
+  // The exit code, the words and the saved input are all about the files that were named.
+  claim if succeeds {
+    any print_review(_, review, left, right) returned _ {
+      (any load_source(named) returned source { named == left_file and source == left })
+        and (any load_source(named) returned source { named == right_file and source == right })
+        and any reviews.review(a, b, accepted) returned found {
+          (a == left.table and b == right.table and found == review)
+            and if result == 0 {
+              review.differences.is_empty() and following.differ_only_as_meant(a, b, accepted)
+            } else {
+              result == 1
+                and review.differences.first() is some(first)
+                and if options.out is some(out) { save(out, review.input_for(first)) returned _ }
+            }
+        }
+    }
+  }
+
+  claim before reviews.review(left, right, accepted) {
+    match options.accept {
+      some(file) => any load_accept_file(named, a, b) returned loaded {
+        named == file and a == left and b == right and loaded == accepted
+      }
+      none => accepted == AcceptFile.empty()
+    }
+  }
+
+  claim print_review.calls.size <= 1 and save.calls.size <= 1
+  claim if succeeds and result == 0 { save never called }
+  claim before print(stream, _) { stream == :output or leads_to(_, :output) returned true }
+
   refuse_same_pipe(left_file.path(), right_file.path())
   if options.accept is some(file) {
     refuse_same_pipe(left_file.path(), file.path())
@@ -182,16 +214,33 @@ fn run_review(left_file: cli.File, right_file: cli.File, options: Compare) -> u8
     save(out, review.input_for(first))
   }
 
-  for found in review.differences {
-    print(stream, reports.listed(review.input_for(found), found, left, right))
-  }
-
-  print(stream, reports.closing(review))
+  print_review(stream, review, left, right)
   if options.accept is some(file) {
     print(stream, reports.unused(file.text(), review.unused_lines))
   }
 
   if review.differences.is_empty() { 0 } else { exit_different }
+}
+
+fn print_review(stream: Stream, review: Review, left: Source, right: Source) {
+  // Every difference is printed with its own input, and the closing line comes last.
+  claim if succeeds {
+    every found in review.differences {
+      print(stream, reports.listed(review.input_for(found), found, left, right)) returned _
+    }
+  }
+
+  claim if succeeds {
+    print.calls.size == review.differences.size + 1
+      and last print(_, text) returned _
+      and text == reports.closing(review)
+  }
+
+  for found in review.differences {
+    print(stream, reports.listed(review.input_for(found), found, left, right))
+  }
+
+  print(stream, reports.closing(review))
 }
 
 fn verdict_stream(options: Compare) -> Stream {
@@ -252,7 +301,13 @@ fn run_trace(file: cli.File, options: Trace) -> u8 {
   0
 }
 
-fn load(file: cli.File) -> Table { load_source(file).table }
+fn load(file: cli.File) -> Table {
+  claim if succeeds {
+    any load_source(named) returned source { named == file and result == source.table }
+  }
+
+  load_source(file).table
+}
 
 // Reads a table in either form. The file may be a pipe, as in `<(git show main:json.table)`.
 fn load_source(file: cli.File) -> Source {
@@ -279,6 +334,11 @@ fn load_source(file: cli.File) -> Source {
 }
 
 fn load_accept_file(file: cli.File, left: Table, right: Table) -> AcceptFile {
+  claim before io.reader(path) { path == file.path() }
+  claim if succeeds {
+    any io.Reader.read_all returned whole { result == accepting.parse(whole, left, right) }
+  }
+
   contents = io.reader(file.path()).read_all()
   accepting.parse(contents, left, right) catch mistake { fail mistake_in(file, mistake) }
 }

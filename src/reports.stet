@@ -125,6 +125,8 @@ fn Source.place_of(self, state: State, event: Event) -> Text {
 
 // Returns the line that comes after a review's differences.
 pub fn closing(review: Review) -> Text {
+  claim (result == equivalent) == review.is_equivalent
+
   if review.is_equivalent { return equivalent }
   if review.differences.is_empty() { return accepted }
   "{review.differences.size.with_noun("difference", "differences")}\n"
