@@ -85,7 +85,6 @@ pub proof fn differs_by_names(left: Table, right: Table, input: [u8], event: Eve
   claim differs_after(left, right, input, event)
     == (left.action_names[change.left_action] != right.action_names[change.right_action])
 
-  prove extended(input, event)[..input.size] == input
   left.action_at(extended(input, event), input.size)
   right.action_at(extended(input, event), input.size)
 }
@@ -99,7 +98,6 @@ pub proof fn nothing_unmeant(left: Table, right: Table, accepted: AcceptFile) {
     every at in 0..=input.size { is_no_surprise(left, right, accepted, input, at) }
   } by {
     followed_until_stop(left, right, accepted, input, at)
-    prove not is_unmeant(left, right, accepted, input[..at], input.get(at))
     differs_by_names(left, right, input[..at], input.get(at))
     left.action_at(input, at)
     right.action_at(input, at)
@@ -122,9 +120,5 @@ proof fn followed_until_stop(
     or any earlier in 0..at { stops_at(left, right, accepted, input, earlier) }
   decreases at
 
-  if at > 0 {
-    followed_until_stop(left, right, accepted, input, at - 1)
-    prove input[..at][..at - 1] == input[..at - 1]
-    prove not is_unmeant(left, right, accepted, input[..at - 1], input[at - 1])
-  }
+  if at > 0 { followed_until_stop(left, right, accepted, input, at - 1) }
 }

@@ -93,9 +93,7 @@ fn choose_probes(ranked_bytes: [u8], groups: [ByteSet], bytes: ByteSet) -> List<
   }
 
   var probes = List<u8>(), rest = bytes
-  for at, byte in ranked_bytes {
-    invariant every probe in probes { bytes.has(probe) }
-    invariant every done in 0..at { not rest.has(ranked_bytes[done]) }
+  for byte in ranked_bytes {
     invariant every other: u8 {
       if rest.has(other) {
         bytes.has(other)

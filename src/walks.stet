@@ -124,13 +124,6 @@ fn follow(both: Pairing, from: Size, bytes: ByteSet, edit visits: Map<Pair, Visi
   for count, byte in probes {
     invariant starts_with(visits, old visits) and visits.has(previous)
     invariant every done in 0..count { visits.has(both.next(pair, probes[done])) }
-    invariant every at in (old visits).size..visits.size {
-      visit = visits.value_at(at)
-      visit.from == from
-        and visit.depth == depth
-        and bytes.has(visit.byte)
-        and visits.key_at(at) == both.next(pair, visit.byte)
-    }
 
     next = both.next(pair, byte)
     if next == previous { continue }  // This saves most lookups in a sparse table.
@@ -265,9 +258,6 @@ proof fn stays_done(both: Pairing, accepted: AcceptFile, before: Walk, after: Wa
   require after.twins == before.twins
   require starts_with(after.visits, before.visits), before.mismatches.is_prefix_of(after.mismatches)
   claim after.is_done(both, accepted, at)
-
-  prove every pair, visit in before.visits { after.visits.get(pair) == visit }
-  prove every mismatch in before.mismatches { after.mismatches.has(mismatch) }
 }
 
 pub spec fn Walk.is_finished(self, both: Pairing, accepted: AcceptFile) -> Bool {
