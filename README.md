@@ -1,7 +1,8 @@
 # scantab
 
 Proves that two byte-scanning state tables behave alike, or prints a shortest input on which they
-differ. It also shrinks a table without changing what it does, and traces a sample through one.
+differ, or lists every difference that you haven't accepted. It also shrinks a table without changing
+what it does, and traces a sample through one.
 
 Build it with `stet build -o tmp/scantab`, and put that file on your PATH.
 
@@ -9,7 +10,8 @@ Build it with `stet build -o tmp/scantab`, and put that file on your PATH.
 
 **compare** shows what a change really does. It exits with 0 for equivalent tables and 1 for different
 ones. `--out FILE` saves the input that shows a difference, ready to be traced. With `--out /dev/stdout`
-it can be piped into `trace`, and the verdict goes to standard error.
+it can be piped into `trace`, and the verdict goes to standard error. For `--all` and `--accept`, see
+[Reviewing a change](#reviewing-a-change).
 
     $ scantab compare examples/numbers.table examples/tuned.table
     equivalent: the actions match on every input, including at its end
@@ -44,8 +46,8 @@ action. `--chunk N` cuts the sample into chunks of N bytes, and `--actions` prin
     2 '5' point -> fraction
     3 end fraction emit_float
 
-Any input can be a pipe. But a pipe can be read only once, so if a command's two inputs are the same one,
-by whatever names, it refuses before reading either.
+Any input can be a pipe. But a pipe can be read only once, so if two of a command's inputs are the same
+one, by whatever names, it refuses before reading any.
 
 A bad table, file or option exits with 2, and running out of memory with 102.
 
@@ -73,27 +75,98 @@ A comment can't hold a line break, since an editor could show the rest as a rule
 of the file ends its line. It may hold all other bytes, UTF-8 or not. So other characters that change how
 text is shown, such as terminal escapes and right-to-left marks, aren't refused in a comment.
 
+## Reviewing a change
+
+Plain `compare` shows one difference, so a meant change can hide an accidental one. `--all` follows every
+input until its actions first differ, and lists each pair of states with each pair of unequal actions
+that they give, shortest input first. In examples/:
+
+    $ scantab compare numbers.table signed.table --all
+    different: a shortest input that shows it is "0" (1 byte)
+    on its last byte, '0':
+      numbers.table:10: state between gives begin
+      signed.table:10: state between gives open
+      allow between between '-' '0'..'9' -> begin open
+    different: a shortest input that shows it is "+" (1 byte)
+    on its last byte, '+':
+      numbers.table:12: state between gives error
+      signed.table:9: state between gives open
+      allow between between '+' -> error open
+    2 differences
+
+Both are meant, so paste their last lines into an accept file, and edit them as you like. This is
+signed.accept:
+
+    allow * * 0x00..0xff -> begin open      # Only a new name.
+    stop between between '+' -> error open  # New syntax.
+
+A line is `allow` or `stop`, and then `BEFORE_STATE AFTER_STATE BYTES -> BEFORE_ACTION AFTER_ACTION`. A
+state may be `*`, for any, and `-` is no action. BYTES is as in a table, without named sets, or is `end`
+alone. Blanks, comments and line endings are as in a table too. What a line matches isn't listed.
+- After `allow`, each table takes its own step, and comparing goes on.
+- **Nothing after a `stop` is checked:** neither the rest of that input, nor its end. Here, that's all that
+  follows a leading `+`, so try such inputs with `trace`.
+- Where both match, `allow` wins. The order of lines never matters.
+
+`--accept` implies `--all`, and now shows what the new name was hiding:
+
+    $ scantab compare numbers.table signed.table --accept signed.accept
+    different: a shortest input that shows it is "0.0" (3 bytes)
+    at its end:
+      numbers.table:45: state fraction gives emit_float
+      signed.table:40: state fraction gives no action
+      allow fraction fraction end -> emit_float -
+    1 difference
+
+That one is a mistake. Put `end emit_float` back below line 40, and the review ends with exit code 0:
+
+    $ scantab compare numbers.table signed.table --accept signed.accept
+    accepted: every difference that was reached is meant
+
+A line that matches nothing that was reached is then shown as `unused: FILE:LINE`, which doesn't change
+the exit code. A malformed line, a state that its table lacks, or two equal actions exits with 2. `--out`
+saves the first listed input.
+
+**What it costs.** Equivalent tables take about as long as with plain `compare`. Otherwise it visits each
+pair of states that's reached, and soon starts to skip those that no input tells apart. If only actions
+were changed, that's one pair for each state: three changes among 1,000,000 states were listed in 8 s and
+700 MB, nearly all spent reading the two tables (120 MB each).
+
+**The worst case** for tables of m and n states is m × n pairs, even if the list is short, as when they
+count the same bytes in loops of different lengths. Time then grows as m × n × 256. Memory grows by about
+40 bytes for each pair, and up to about 200 for each difference that's reached, of which a pair can have
+257. Loops of 10,007 and 10,009 states, which make 100 million pairs, took 21 s and 3.4 GB. Printing takes
+time for each byte of each listed input, which can be up to m × n bytes long, but holds only one at a time.
+
 ## How sure it is
 
-The search and the shrinking have no proofs of their own. Instead, **these are checked on every run**
-before anything is printed or saved, by checks that are proved never to pass a wrong answer. If one
-failed, the command would panic and exit with 101.
+The search for one difference and the shrinking have no proofs of their own. Instead, **these are checked
+on every run** before anything is printed or saved, by checks that are proved never to pass a wrong
+answer. If one failed, the command would panic and exit with 101.
 - Tables that are called equivalent give the same actions on every input, including at its end.
-- Tables that are called different do differ on the input that's found, and on no shorter one.
+- Tables that plain `compare` calls different do differ on the input that's found, and on no shorter one.
+- No difference lies at or beyond a pair of states that `--all` skips.
 - A packed or shrunk table, read back from its finished bytes, behaves like its source and has no more
   states.
 
 **Proved** for all inputs, with where each proof stops:
-- **Verdicts.** `compare` ends with 0 only after printing that the two files' tables are equivalent, and
-  with 1 only after printing the report of a checked difference. `shrink` prints, and `pack` saves,
+- **Verdicts.** Plain `compare` ends with 0 only after printing that the two files' tables are equivalent,
+  and with 1 only after printing the report of a checked difference. `shrink` prints, and `pack` saves,
   only a checked table. Each table is read from all of its file. Passing the command line on to the
   commands, and writing the saved bytes, is only tested.
-- **Reports.** The states and actions that are looked up for a report are the ones where the tables
+- **Lists.** `--all` and `--accept` leave out no difference that a followed input reaches, unless a line
+  matches it. Each that they list really shows on its input, and on no shorter one that's followed, and
+  no line matches it. That each is listed once, their order, their words and line numbers, and which
+  lines are unused, is only tested.
+- **Accepting.** If `--accept` ends with 0, then on every input, up to any `stop` that applies, the actions
+  differ only where a line that was read from the file matches. The closing line says `equivalent`
+  exactly if the tables are, whatever is accepted. That each line is read as it was written is only tested.
+- **Reports.** The states and actions that plain `compare` looks up are the ones where the tables
   first part, each paired with its own file's name. Putting them into words is only tested.
-- **Reading.** No file's contents can make either reader panic or loop forever, though a large table can
-  still run out of memory.
-- **Line breaks.** No line of an accepted text holds one of those six line breaks, in a comment or
-  anywhere else. That a comment may hold all other bytes is only tested.
+- **Reading.** No file's contents can make the reader of a text, a packed table or an accept file panic
+  or loop forever, though a large one can still run out of memory.
+- **Line breaks.** A table's text or an accept file is refused if a line holds one of those six line
+  breaks, in a comment or anywhere else. That a comment may hold all other bytes is only tested.
 - **Messages.** What's said about a mistake, after the file's name and line, never has more than 3,000
   bytes. That words and names are cut at just 80 bytes, and lists of bytes aren't, is only tested.
 - **Gaps and clashes.** If a text is accepted, the rules that were read from it give each state exactly
@@ -104,11 +177,11 @@ failed, the command would panic and exit with 101.
 - **Traces.** The tracer writes the lines that the table's steps call for, and feeding it a sample in
   parts gives the same text as feeding it whole. Scanning in chunks gives the actions of the whole
   input. The spelling of a byte, and the loop that reads the sample and prints, are only tested.
-- **Pipes.** A second input isn't opened until the system has said that the first isn't a pipe, or isn't
+- **Pipes.** No input is opened until the system has said that each earlier one isn't a pipe, or isn't
   the same one. Another program could still move a pipe onto either name afterward. That the refusal
   comes before anything is read, and that other inputs aren't refused, is only tested.
-- **`--out`.** Nothing is saved until the system has said that the file isn't any of the tables that
-  were read. Another program could still move a table there afterward.
+- **`--out`.** Nothing is saved until the system has said that the file isn't a table or an accept
+  file that was read. Another program could still move one there afterward.
 
 The checks and proofs are about tables as they were read. **Only tested,** mostly against a plain model
 on random tables, some with rules for any of the 256 bytes:
@@ -122,8 +195,8 @@ on random tables, some with rules for any of the 256 bytes:
 - that a file is replaced whole or not at all, that no verdict or summary is mixed into it, and the exit
   codes for trouble.
 
-Comparing and shrinking take time and memory that are close to linear in states × byte classes. On one
-core, two random tables of 1,000,000 and 250,000 states (120 MB of text) were compared in 6 s and 600 MB,
+Plain comparing and shrinking take time and memory that are close to linear in states × byte classes. On
+one core, two random tables of 1,000,000 states (120 MB of text each) were compared in 8 s and 550 MB,
 mostly spent reading them. With all 256 classes, a table of 1,000,000 states (40 MB of text) took 4 GB to
 compare with itself, and 7 GB to pack. A trace holds the lines for at most 64 KB of its sample at a time,
 and with `--actions` ran at 170 MB/s.

@@ -7,6 +7,8 @@ import server/scenarios {
 const numbers: Str = embed "../examples/numbers.table"
 const tuned: Str = embed "../examples/tuned.table"
 const overtuned: Str = embed "../examples/overtuned.table"
+const signed: Str = embed "../examples/signed.table"
+const signed_accept: Str = embed "../examples/signed.accept"
 
 // Runs a test's commands on a machine that starts with these files.
 fn with_tool(scene: fn()) {
@@ -534,5 +536,20 @@ test "--out can't overwrite the accept file, or a table that's being reviewed" w
     expect run_command("compare old.table new.table --accept meant -o ./{out}")
       == refuses("./{out}: --out would overwrite {what} that's being read")
     expect read_file(out) == before
+  })
+}
+
+test "the review in README.md finds the lost line, and then accepts the mended table"
+    with scenarios {
+  with_tool(() => {
+    write_file("signed", signed)
+    write_file("meant", signed_accept)
+    expect run_command("compare numbers signed --all").stdout.ends_with("\n2 differences\n")
+    expect run_command("compare numbers signed --accept meant").stdout
+      .ends_with("  allow fraction fraction end -> emit_float -\n1 difference\n")
+
+    write_file("signed", signed.replace("state fraction\n", "state fraction\n  end emit_float\n"))
+    expect run_command("compare numbers signed --accept meant")
+      == prints(0, ["accepted: every difference that was reached is meant"])
   })
 }
