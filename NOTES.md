@@ -1,5 +1,12 @@
 # Notes
 
+## Open question
+- Should plain `compare` show a text input that's longer than the shortest difference? The ticket "Show me
+  an input that I can type" prefers text without a word about length. But SPEC.md, rule 2 and the verdict's
+  own words all promise a shortest input, so today text wins only among the shortest. If `"\x00"` and `"ab"`
+  both show a difference, `"\x00"` is shown. To show `"ab"`, those three would have to change, or it could go
+  on a line of its own.
+
 ## Rules that must always hold
 1. If I'm told that two tables are equivalent, they give the same actions on every input, including
    at its end, whatever I accept.
@@ -16,6 +23,8 @@
    only where my file says they may.
 10. The list from `--all` or `--accept` leaves out no difference that's reached and isn't meant. Each
     really shows on its input, and on no shorter one that's followed.
+11. Preferring text never changes whether two tables are called equivalent or different.
+12. `--out` saves exactly the input that's shown, or the first one of a list.
 
 ## Other rules that a user would notice
 - Actions are compared by name. The names of states never matter.
@@ -23,8 +32,10 @@
 - The end adds nothing to an input's length. A difference at the end of `ab` is two bytes long, and so
   is one on its `b`.
 - No action stops the scanner, not even one named `error`.
-- Of several shortest inputs, `compare` shows the first in dictionary order, where bytes rank as a–z,
-  A–Z, 0–9, punctuation by value, space, LF, tab, CR, and then the rest by value.
+- Of several shortest inputs, plain `compare` shows the first that's text, or the first of all if none is.
+  `--all` and `--accept` show the first of all, text or not.
+- Inputs of one length are in dictionary order, where bytes rank as a–z, A–Z, 0–9, punctuation by value,
+  space, LF, tab, CR, and then the rest by value.
 - An input is followed past a byte only if the actions match there or an `allow` line does. A difference
   at an input's end hides no longer input, so `allow` and `stop` mean the same for `end`.
 - A difference at the end is listed apart from one on bytes, even with the same states and actions.
