@@ -19,7 +19,7 @@ pub fn Joint.new(left: Table, right: Table) -> Joint {
   Joint {
     left,
     right,
-    probes: choose_probes(left, right),
+    probes: choose_probes(left, right, ranked_bytes()),
     right_actions: match_actions(left, right),
   }
 }
@@ -42,6 +42,10 @@ fn match_actions(left: Table, right: Table) -> List<Action> {
   numbers
 }
 
+// Whether a person can type all of an input.
+pub fn is_text(input: [u8]) -> Bool { input.all(byte => byte is ' '..='~' | '\t' | '\n' | '\r') }
+
+// The bytes of text, in the order that breaks ties between inputs.
 const readable_bytes: [u8] = "abcdefghijklmnopqrstuvwxyzABCDEFGHIJKLMNOPQRSTUVWXYZ0123456789"
   + "!\"#$%&'()*+,-./:;<=>?@[\\]^_`\{|}~ \n\t\r"
 
@@ -54,11 +58,14 @@ pub fn ranked_bytes() -> List<u8> {
   ranked
 }
 
-fn choose_probes(left: Table, right: Table) -> List<u8> {
-  claim every byte: u8 { has_probe(left, right, result, byte) }
+// Like `probes`, but for inputs that are text.
+pub fn Joint.text_probes(self) -> List<u8> { choose_probes(@left, @right, readable_bytes) }
+
+fn choose_probes(left: Table, right: Table, bytes: [u8]) -> List<u8> {
+  claim every byte in bytes { has_probe(left, right, result, byte) }
 
   var probes = List<u8>()
-  for byte in ranked_bytes() { add_probe(left, right, edit probes, byte) }
+  for byte in bytes { add_probe(left, right, edit probes, byte) }
   probes
 }
 

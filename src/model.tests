@@ -206,15 +206,19 @@ table rank(byte: u8) -> Int {
   else      => 8
 }
 
-// Returns the input that `compare` should show. It tries inputs by length and then in dictionary
-// order, and only extends the first one that reaches each pair of states.
-pub fn first_difference(a: Model, b: Model) -> List<u8>? {
+// The bytes that README.md counts as text, in the same order.
+pub const text_bytes: List<u8> =
+  ranked_bytes.filter(byte => 0x20 <= byte <= 0x7e or byte == 0x09 or byte == 0x0a or byte == 0x0d)
+
+// Returns the first input of these bytes that shows a difference. It tries inputs by length and
+// then in dictionary order, and only extends the first one that reaches each pair of states.
+pub fn first_difference(a: Model, b: Model, bytes: [u8] = ranked_bytes) -> List<u8>? {
   if a.run([]) != b.run([]) { return [] }
   var inputs = Map<(Int, Int), List<u8>>(), at = 0
   inputs[(a.start, b.start)] = []
   while at < inputs.size {
     (p, q) = inputs.key_at(at)
-    for byte in ranked_bytes {
+    for byte in bytes {
       left = a.move(p, byte)
       right = b.move(q, byte)
       differs = left.action != right.action or a.states[left.next].end != b.states[right.next].end

@@ -47,18 +47,31 @@ fn Forest.join(edit self, pair: Pair) -> Bool {
 
 pub fn explore(both: Joint) -> Finding {
   var forest = Forest.new(both.state_count())
-  difference = first_difference(both, edit forest)
+  difference = first_difference(both, both.probes, none, edit forest)
   Finding { difference, links: take forest.links }
 }
 
-fn first_difference(both: Joint, edit forest: Forest) -> List<u8>? {
+// Returns the first of the shortest texts that show a difference, if they're no longer than this.
+pub fn text_difference(both: Joint, max_length: Size) -> List<u8>? {
+  var forest = Forest.new(both.state_count())
+  first_difference(both, both.text_probes(), max_length, edit forest)
+}
+
+// Tries only the inputs that are made of these probes.
+fn first_difference(
+  both: Joint,
+  probes: [u8],
+  max_length: Size?,
+  edit forest: Forest,
+) -> List<u8>? {
   start = Pair { left: both.left.start, right: both.right_start(), depth: 0, from: 0, byte: 0 }
   _ = forest.join(start)
   if differ_at_end(both, start) { return [] }
 
   var pairs: List<Pair> = [start], at: u32 = 0
   while pairs.get(at) is some(pair) {
-    for byte in both.probes {
+    if max_length is some(length) and pair.depth >= length { break }
+    for byte in probes {
       left = both.step(pair.left, byte)
       right = both.step(pair.right, byte)
       next = Pair { left: left.next, right: right.next, depth: pair.depth + 1, from: at, byte }

@@ -56,3 +56,38 @@ test "the search agrees with one that visits every pair" {
   // The random tables are varied enough to mean something.
   expect lengths.has(none) and lengths.has(0) and lengths.has(8)
 }
+
+fn text_difference_of(left_text: Str, right_text: Str, max_length: Size) -> List<u8>? {
+  left = notation.parse(left_text.replace(";", "\n"))
+  right = notation.parse(right_text.replace(";", "\n"))
+  text_difference(Joint.new(left, right), max_length)
+}
+
+test "the empty input is text" {
+  expect joint.is_text([]) and text_difference_of(quiet, "{quiet};end done", 0) == []
+}
+
+test "text is printable ASCII, tab, LF and CR" {
+  byte = u8(each(0..256))
+  found = text_difference_of(quiet, "{quiet};0x{byte.hex(2)} -> a x", 1)
+  if model.text_bytes.has(byte) { expect found == [byte] } else { expect found is none }
+  expect joint.is_text(['a', byte, 'a']) == model.text_bytes.has(byte)
+}
+
+test "a byte of text is found among other bytes that act as it does" {
+  expect text_difference_of(quiet, "{quiet};0x00..0x09 0x7f..0xff -> a x", 1) == "\t".bytes
+}
+
+test "the search for text agrees with one that visits every pair, up to any length" (
+  seed: u32,
+  is_wide: Bool,
+) {
+  (a, b) = if is_wide { model.wide_rewrite(seed) } else { model.random_rewrite(seed) }
+  expected = model.first_difference(a, b, model.text_bytes)
+  expect text_difference_of(a.text(), b.text(), 10_000) == expected
+  input = expected else return
+  expect text_difference_of(a.text(), b.text(), input.size) == input
+  if input.size > 0 {
+    expect text_difference_of(a.text(), b.text(), input.size - 1) is none
+  }
+}
