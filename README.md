@@ -21,6 +21,11 @@ it can be piped into `trace`, and the verdict goes to standard error. For `--all
       examples/numbers.table: state e_sign gives error
       examples/overtuned.table: state e gives no action
 
+Of the shortest inputs that show a difference, it prefers one that you can type. An input is *text* if each
+of its bytes is printable ASCII (0x20 to 0x7e), a tab, an LF or a CR, so the empty input is text too. Other
+bytes are shown only if no text of that length shows a difference, though a longer one still may. `--all` and
+`--accept` don't prefer text, so their first input can be another than plain `compare`'s.
+
 **shrink** prints the smallest table that behaves the same, with comments on what was merged or dropped.
 
     $ scantab shrink examples/tuned.table | grep '#'

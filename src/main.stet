@@ -150,7 +150,8 @@ fn run_compare(left_file: cli.File, right_file: cli.File, options: Compare) -> u
       print(stream, reports.equivalent)
       0
     }
-    :different(input) => {
+    :different(found) => {
+      input = verdicts.prefer_text(left, right, found)
       if options.out is some(out) { save(out, input) }
       print(stream, reports.difference(input, left_file.text(), left, right_file.text(), right))
       exit_different

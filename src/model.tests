@@ -167,6 +167,38 @@ pub fn wide_rewrite(seed: u32) -> (Model, Model) {
   (original, rewrite)
 }
 
+// Bytes on each side of the edges of text.
+const edge_bytes: [u8] = "a ~\t\n\r".bytes + [0x08, 0x0b, 0x0c, 0x0e, 0x1f, 0x7f]
+
+// Returns a ring of layers of states, and a rewrite that changes some in the last layer. Many
+// inputs of one length lead there, so texts often tie with the others.
+pub fn layered_rewrite(seed: u32) -> (Model, Model) {
+  var rng = random.new(seed)
+  width = rng.between(3, 8)
+  size = width * rng.between(3, 6)
+  var states = List<ModelState>()
+  for from in 0..size {
+    next_layer = (from / width + 1) * width % size
+    var rules = Map<u8, Move>()
+    for byte in edge_bytes {
+      if rng.chance(0.3) {
+        rules[byte] = Move { next: next_layer + rng.below(width), action: "" }
+      }
+    }
+
+    states.push(ModelState { rules, otherwise: Move { next: from, action: "" }, end: "" })
+  }
+
+  original = Model { start: 0, states }
+  var rewrite = copy original
+  for _ in 0..rng.between(1, 3) {
+    edit state = rewrite.states[size - 1 - rng.below(width)]
+    if rng.chance(0.5) { state.end = "z" } else { state.otherwise.action = "z" }
+  }
+
+  (original.unrolled(edit rng), rewrite.unrolled(edit rng))
+}
+
 // Returns the length of the shortest input on which the tables differ. It visits every pair of
 // states that an input can reach, a whole level at a time.
 pub fn shortest_difference(a: Model, b: Model) -> Int? {
@@ -232,6 +264,13 @@ pub fn first_difference(a: Model, b: Model, bytes: [u8] = ranked_bytes) -> List<
   }
 
   none
+}
+
+// Returns the input that plain `compare` should show: a shortest one, and text if it can be.
+pub fn shown_difference(a: Model, b: Model) -> List<u8>? {
+  first = try first_difference(a, b)
+  text = first_difference(a, b, text_bytes) else return first
+  if text.size == first.size { text } else { first }
 }
 
 // Lists the states that an input can reach, by their shortest inputs, with lower bytes first.

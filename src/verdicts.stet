@@ -32,3 +32,19 @@ pub fn compare(left: Table, right: Table) -> Verdict {
   if left.run(input) == right.run(input) { panic("the search's input shows no difference") }
   :different(input)
 }
+
+// Swaps the input that `compare` found for a text that's just as short, if any shows a difference.
+pub fn prefer_text(left: Table, right: Table, found: [u8]) -> List<u8> {
+  proved require is_shortest_difference(left, right, found)
+  claim is_shortest_difference(left, right, result)
+  claim result == found or (joint.is_text(result) and not joint.is_text(found))
+
+  // It's the first of all the shortest inputs, so no other text comes before it.
+  if joint.is_text(found) { return found }
+  text = search.text_difference(Joint.new(left, right), found.size) else return found
+  if text.size > found.size or not joint.is_text(text) or left.run(text) == right.run(text) {
+    panic("the search's input isn't a shortest text that shows a difference")
+  }
+
+  text
+}

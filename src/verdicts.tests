@@ -20,7 +20,7 @@ test "a verdict agrees with trying every short input" (seed: u32) {
   }
 }
 
-test "the input that's shown is the first of the shortest, on any bytes" (
+test "the input that's found is the first of the shortest, on any bytes" (
   seed: u32,
   is_wide: Bool,
 ) {
@@ -32,6 +32,39 @@ test "the input that's shown is the first of the shortest, on any bytes" (
   }
 
   expect compare(notation.parse(a.text()), notation.parse(b.text())) == expected
+}
+
+fn shown(left: Table, right: Table) -> List<u8>? {
+  :different(found) = compare(left, right) else return none
+  prefer_text(left, right, found)
+}
+
+test "the input that's shown is the first of the shortest texts, or else the one that was found" {
+  set_time_limit(120s)
+  var seen = Map<Text, Int>()
+  for seed in u32(0)..900 {
+    (a, b) = match seed % 4 {
+      0 => model.wide_rewrite(seed)
+      1 => model.random_rewrite(seed)
+      else => model.layered_rewrite(seed)
+    }
+
+    left = notation.parse(a.text())
+    right = notation.parse(b.text())
+    expected = model.shown_difference(a, b)
+    expect shown(left, right) == expected and shown(right, left) == expected
+
+    first = model.first_difference(a, b) else continue
+    seen.increment(match model.first_difference(a, b, model.text_bytes) {
+      none => "no text"
+      some(text) if text == first => "text comes first"
+      some(text) if text.size == first.size => "text is as short"
+      some(_) => "text is longer"
+    })
+  }
+
+  // The random tables meet each of the four cases often enough to mean something.
+  expect seen.count((_, times) => times >= 30) == 4
 }
 
 // Counts bytes in a ring of states, and gives `action` at the end of an input that stops in the
