@@ -44,6 +44,18 @@ expect_same "$("$PROGRAM" trace marked shown --actions)" "499999 end mark"
 expect_same "$(cat summary)" "packed 1,000,000 states into 500,000 (500,000 merged, 0 unreachable) \
 and 1 byte class, in 1,312,522 bytes"
 
+# Text is preferred at that length too. "a\x00" comes first, and "0a" leads to the same state.
+behind_lexer() {
+  printf 'start top\nstate top\n"a" -> word\n"0" -> number\nelse -> top\n'
+  printf 'state word\n0x00 -> s0\nelse -> word\nstate number\n"a" -> s0\nelse -> number\n'
+  sed 1d "$1"
+}
+behind_lexer marked > lexed
+behind_lexer prime > unmarked
+code=0
+"$PROGRAM" compare lexed unmarked --out shown > out || code=$?
+expect_same "$code $(($(wc -c < shown))) $(tr -s a < shown)" "1 500001 0a"
+
 # A few changed actions among a million states are all listed.
 code=0
 "$PROGRAM" compare --all million marked > out || code=$?
