@@ -149,16 +149,18 @@ The search for one difference and the shrinking have no proofs of their own. Ins
 on every run** before anything is printed or saved, by checks that are proved never to pass a wrong
 answer. If one failed, the command would panic and exit with 101.
 - Tables that are called equivalent give the same actions on every input, including at its end.
-- Tables that plain `compare` calls different do differ on the input that's found, and on no shorter one.
+- Tables that plain `compare` calls different do differ on the input that's shown, and on no shorter one.
+  If that input replaced the first one that was found, it's text.
 - No difference lies at or beyond a pair of states that `--all` skips.
 - A packed or shrunk table, read back from its finished bytes, behaves like its source and has no more
   states.
 
 **Proved** for all inputs, with where each proof stops:
 - **Verdicts.** Plain `compare` ends with 0 only after printing that the two files' tables are equivalent,
-  and with 1 only after printing the report of a checked difference. `shrink` prints, and `pack` saves,
-  only a checked table. Each table is read from all of its file. Passing the command line on to the
-  commands, and writing the saved bytes, is only tested.
+  and with 1 only after printing the report of a checked difference, so preferring text can't change a
+  verdict. `--out` is given the input of that report. `shrink` prints, and `pack` saves, only a checked
+  table. Each table is read from all of its file. Passing the command line on to the commands, and
+  writing the saved bytes, is only tested.
 - **Lists.** `--all` and `--accept` leave out no difference that a followed input reaches, unless a line
   matches it. Each that they list really shows on its input, and on no shorter one that's followed, and
   no line matches it. That each is listed once, their order, their words and line numbers, and which
@@ -166,8 +168,9 @@ answer. If one failed, the command would panic and exit with 101.
 - **Accepting.** If `--accept` ends with 0, then on every input, up to any `stop` that applies, the actions
   differ only where a line that was read from the file matches. The closing line says `equivalent`
   exactly if the tables are, whatever is accepted. That each line is read as it was written is only tested.
-- **Reports.** The states and actions that plain `compare` looks up are the ones where the tables
-  first part, each paired with its own file's name. Putting them into words is only tested.
+- **Reports.** Plain `compare`'s report opens with its input. The states and actions that it looks up are
+  the ones where the tables first part on that input, each paired with its own file's name. Spelling the
+  input, and putting the rest into words, is only tested.
 - **Reading.** No file's contents can make the reader of a text, a packed table or an accept file panic
   or loop forever, though a large one can still run out of memory.
 - **Line breaks.** A table's text or an accept file is refused if a line holds one of those six line
@@ -194,7 +197,8 @@ on random tables, some with rules for any of the 256 bytes:
   tables in all of the ways that the notation allows, and pack them with a second, plain writer;
 - that a damaged packed table is refused, and the message and line for each mistake;
 - that the checks above always pass and nothing else panics, so that there's always an answer;
-- which of several shortest inputs is shown;
+- which of several shortest inputs is shown, including which bytes are text, and that a text is shown
+  whenever there's one among them;
 - that a shrunk table has the fewest states and byte classes, its names and comments, and that equivalent
   tables pack alike;
 - that a file is replaced whole or not at all, that no verdict or summary is mixed into it, and the exit
@@ -203,5 +207,6 @@ on random tables, some with rules for any of the 256 bytes:
 Plain comparing and shrinking take time and memory that are close to linear in states × byte classes. On
 one core, two random tables of 1,000,000 states (120 MB of text each) were compared in 8 s and 550 MB,
 mostly spent reading them. With all 256 classes, a table of 1,000,000 states (40 MB of text) took 4 GB to
-compare with itself, and 7 GB to pack. A trace holds the lines for at most 64 KB of its sample at a time,
-and with `--actions` ran at 170 MB/s.
+compare with itself, and 7 GB to pack. If the first input that's found isn't text, looking for one takes a
+second search, which added under 2 s to such a table's 6 s. A trace holds the lines for at most 64 KB of its
+sample at a time, and with `--actions` ran at 170 MB/s.

@@ -21,6 +21,11 @@ type Reaction { state: Text, action: Text }
 pub fn difference(input: [u8], left_name: Str, left: Table, right_name: Str, right: Table) -> Text {
   proved require verdicts.is_shortest_difference(left, right, input)
 
+  // The report opens with all of this input, and no other.
+  claim result.starts_with(
+    "different: a shortest input that shows it is {spelling.of_bytes(input)}"
+  )
+
   // Each name goes with what its own table does where the two part.
   claim any parting_offset(shown, a, b) returned at {
     (shown == input and a == left and b == right)
