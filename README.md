@@ -150,21 +150,21 @@ on every run** before anything is printed or saved, by checks that are proved ne
 answer. If one failed, the command would panic and exit with 101.
 - Tables that are called equivalent give the same actions on every input, including at its end.
 - Tables that plain `compare` calls different do differ on the input that's shown, and on no shorter one.
-  If that input replaced the first one that was found, it's text.
 - No difference lies at or beyond a pair of states that `--all` skips.
 - A packed or shrunk table, read back from its finished bytes, behaves like its source and has no more
   states.
 
 **Proved** for all inputs, with where each proof stops:
 - **Verdicts.** Plain `compare` ends with 0 only after printing that the two files' tables are equivalent,
-  and with 1 only after printing the report of a checked difference, so preferring text can't change a
-  verdict. `--out` is given the input of that report. `shrink` prints, and `pack` saves, only a checked
-  table. Each table is read from all of its file. Passing the command line on to the commands, and
-  writing the saved bytes, is only tested.
-- **Lists.** `--all` and `--accept` leave out no difference that a followed input reaches, unless a line
-  matches it. Each that they list really shows on its input, and on no shorter one that's followed, and
-  no line matches it. That each is listed once, their order, their words and line numbers, and which
-  lines are unused, is only tested.
+  and with 1 only after reporting a checked difference. So preferring text can't change a verdict.
+- **Files.** Each table is read from all of its file. `shrink` prints, and `pack` saves, only a checked
+  table. Plain `compare` gives `--out` the input that it reports. Reading the command line, and writing
+  the saved bytes, is only tested.
+- **Lists.** `--all` and `--accept` follow each input until its actions differ in a way that no `allow`
+  line matches. They find all of the differences on the way that you haven't accepted, and no others, each
+  with the shortest such input, and print an entry for each. What an entry says is only tested, including
+  the input as it's printed and the `allow` line that you paste. So are the order, that none is listed
+  twice, and which accept lines are called unused.
 - **Accepting.** If `--accept` ends with 0, then on every input, up to any `stop` that applies, the actions
   differ only where a line that was read from the file matches. The closing line says `equivalent`
   exactly if the tables are, whatever is accepted. That each line is read as it was written is only tested.
@@ -173,8 +173,9 @@ answer. If one failed, the command would panic and exit with 101.
   input, and putting the rest into words, is only tested.
 - **Reading.** No file's contents can make the reader of a text, a packed table or an accept file panic
   or loop forever, though a large one can still run out of memory.
-- **Line breaks.** A table's text or an accept file is refused if a line holds one of those six line
-  breaks, in a comment or anywhere else. That a comment may hold all other bytes is only tested.
+- **Line breaks.** A table's text or an accept file is refused if a line holds one of the line breaks that
+  [the notation](#the-notation) rules out, in a comment or anywhere else. That a comment may hold all other
+  bytes is only tested.
 - **Messages.** What's said about a mistake, after the file's name and line, never has more than 3,000
   bytes. That words and names are cut at just 80 bytes, and lists of bytes aren't, is only tested.
 - **Gaps and clashes.** If a text is accepted, the rules that were read from it give each state exactly
@@ -185,11 +186,10 @@ answer. If one failed, the command would panic and exit with 101.
 - **Traces.** The tracer writes the lines that the table's steps call for, and feeding it a sample in
   parts gives the same text as feeding it whole. Scanning in chunks gives the actions of the whole
   input. The spelling of a byte, and the loop that reads the sample and prints, are only tested.
-- **Pipes.** No input is opened until the system has said that each earlier one isn't a pipe, or isn't
-  the same one. Another program could still move a pipe onto either name afterward. That the refusal
-  comes before anything is read, and that other inputs aren't refused, is only tested.
-- **`--out`.** Nothing is saved until the system has said that the file isn't a table or an accept
-  file that was read. Another program could still move one there afterward.
+- **Pipes and `--out`.** No pipe is read as two inputs, and `--out` never overwrites a table or an accept
+  file that was read. Both rest on asking the system first, so they don't hold if another program moves
+  files during the run. That a shared pipe is refused before anything is read, and that other inputs
+  aren't refused, is only tested.
 
 The checks and proofs are about tables as they were read. **Only tested,** mostly against a plain model
 on random tables, some with rules for any of the 256 bytes:
@@ -201,8 +201,9 @@ on random tables, some with rules for any of the 256 bytes:
   whenever there's one among them;
 - that a shrunk table has the fewest states and byte classes, its names and comments, and that equivalent
   tables pack alike;
-- that a file is replaced whole or not at all, that no verdict or summary is mixed into it, and the exit
-  codes for trouble.
+- that a file is replaced whole or not at all, and the exit codes for trouble;
+- that no verdict or summary is mixed into what `--out` saves. It can be if standard output and standard
+  error both lead there, as with `--out /dev/stdout 2>&1`.
 
 Plain comparing and shrinking take time and memory that are close to linear in states × byte classes. On
 one core, two random tables of 1,000,000 states (120 MB of text each) were compared in 8 s and 550 MB,
