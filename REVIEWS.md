@@ -55,3 +55,70 @@ when the same summary is lost on standard output. It exits with 0. The saved tab
 
 I also tried these, which are settled by earlier tickets and behave as documented: a text that's cut short can
 be a good table, a comment can hold terminal escapes, and an old `--out` file stays if no difference is shown.
+
+## 2027-01-08, at 928b268
+This looked where the review above didn't. I found no wrong verdict, list, trace or table either, and no lost
+data. There are three bugs, of which two are minor. The bug and the questions above still stand.
+
+### What I tried
+- 1,453 pairs of keyword scanners with up to about 770 states, against a new model. Keywords were added, dropped
+  or given other actions. I pasted each list back as `allow` and `stop` lines until the change was accepted, and
+  read each packed table by indexing it as src/packed.stet describes.
+- README.md's review from start to end, misused options, odd file names, the wrong kind of file, and rules that
+  are written as in other notations.
+- Pipes that stall for 75 s or don't block, signals, a kill during a save, eight saves to one file at once,
+  limits on memory and file size, and a sample of 4.3 GB.
+
+### Bug 1: `--all` can take 50 times the extra memory that README.md gives as its worst case
+
+    awk 'BEGIN { print "start s0"; n = 1000000
+      for (i = 0; i < n; i++) printf "state s%d\nelse -> s%d\n", i, (i + 1) % n
+      print "end hit" }' > large
+    awk 'BEGIN { print "start top\nstate top"
+      for (b = 0; b < 256; b++) printf "0x%02x -> s%d\n", b, b % 2
+      print "state s0\nelse -> s0\nstate s1\nelse -> s1" }' > small
+    scantab compare large small --all
+
+Plain `compare` takes 196 MB. There are 2,000,001 pairs and 2 differences, so by README.md's "about 40 bytes for
+each pair", `--all` should add about 80 MB. Its ticket asked README.md for the worst case, and a user would size
+a machine by it. It adds 4.3 GB. Two tables of a million states and 256 classes, with 3 million pairs and 4
+differences, went from 4.2 GB to 12.9 GB in the same way.
+
+### Bug 2 (minor): a later mistake is reported ahead of a misspelled state
+
+    start a
+    state a
+      else -> typo
+    state b
+      "x" -> a
+
+`shrink` should report line 3, "there's no state named typo", since NOTES.md says "Only a table's first mistake
+is reported". It reports the gap on line 4, and line 3 only once that's mended. The table is refused either way.
+
+### Bug 3 (minor): `scantab --help > /dev/full` exits with 101
+It should exit with 2, since NOTES.md says "Output that can't be written ends a command with 2". README.md gives
+101 only for a panic.
+
+### For the owner to decide
+1. **Should an accept file that names a packed table's states get a warning?** Packing numbers the states anew,
+   as NOTES.md says. If the text calls them s0, s1 and so on too, its accept file is still read, but means other
+   states. Take this as `old`, a copy without its last line as `new`, and accept `allow s1 s1 end -> emit -`.
+   The texts exit with 1, and list the lost `emit` in s2. Packed, they print `accepted` and exit with 0.
+
+       start s0
+       state s0
+         'a' -> s1
+         '0' -> s2
+         else -> s0
+       state s1
+         else -> s1
+         end emit
+       state s2
+         else -> s2
+         end emit
+
+2. **Should `"a-z"` get a warning?** As documented, it's three bytes, though a contributor who knows regular
+   expressions would mean 26. An `else` takes the other letters without a word.
+3. **Should README.md warn about piping `compare --out /dev/stdout` into `trace`?** If the tables are
+   equivalent, no input is sent, and `trace` prints `0 end between` for examples/numbers.table and exits with 0.
+   It's the same trace as for a difference on the empty input. The verdict on standard error tells them apart.
