@@ -720,3 +720,38 @@ test "a longer text doesn't replace a shortest input" with scenarios {
     expect read_file_bytes("shown") == [0]
   })
 }
+
+// Packing swaps the places of s1 and s2, since '0' is a lower byte than 'a'.
+const generated = """
+  start s0
+  state s0
+    'a' -> s1
+    '0' -> s2
+    else -> s0
+  state s1
+    else -> s1
+    end emit
+  state s2
+    else -> s2
+  """
+
+// Adds two tables, as texts and packed, to the machine's files. The new one has lost s2's action.
+fn with_lost_action(scene: fn()) {
+  with_tool(() => {
+    write_lines("old.table", [generated, "  end emit"])
+    write_lines("new.table", [generated])
+    expect run_command("pack old.table --out old.packed").exit_code == 0
+    expect run_command("pack new.table --out new.packed").exit_code == 0
+    scene()
+  })
+}
+
+test "a line about a text's state doesn't accept a change to another once they're packed"
+    with scenarios {
+  with_lost_action(() => {
+    write_lines("meant", ["allow s1 s1 end -> emit -"])
+    expect run_command("compare old.table new.table --accept meant").exit_code == 1
+    expect run_command("compare old.packed new.packed --accept meant")
+      == refuses("meant:1: there's no state named s1 in the first table")
+  })
+}
