@@ -1,5 +1,9 @@
+import random
+import ./accepting
 import ./model
+import ./model_reviews
 import ./notation
+import ./reviews
 import ./shrinking
 
 fn smallest(text: Str) -> Table {
@@ -140,4 +144,31 @@ test "a forged file that's accepted is just what its table packs to" (edits: Lis
   for (position, byte) in edits.first_items(3) { bytes[Int(position) % bytes.size] = byte }
   accepted = decode(with_checksum(bytes)) catch _ { return }
   expect encode(accepted) == with_checksum(bytes)
+}
+
+// Returns the input that a review would list first, or none if it would pass the change.
+fn first_listed(left: Table, right: Table, accept_text: Str) -> List<u8>? {
+  found = reviews.review(left, right, accepting.parse(accept_text, left, right))
+  found.input_for(try found.differences.first())
+}
+
+test "once tables are packed, a line for their texts is refused or means the same" (seed: u32) {
+  var rng = random.new(seed)
+  (a, b) = model_reviews.changed_tables(seed, false)
+
+  // These are ways in which a generator might number the states.
+  prefix = each("s", "S", "q", "state", "state_", "_")
+  left = notation.parse(a.text().replace("q", prefix))
+  right = notation.parse(b.text().replace("q", prefix))
+  packed_left = decode(encode(shrinking.shrink(left).smallest))
+  packed_right = decode(encode(shrinking.shrink(right).smallest))
+  for line in model_reviews.random_lines(a, b, edit rng) {
+    text = model_reviews.text([line]).replace("q", prefix)
+    shown = first_listed(packed_left, packed_right, text) catch mistake {
+      expect line.states != (none, none) and mistake.message.starts_with("there's no state named")
+      continue
+    }
+
+    expect shown == first_listed(left, right, text)
+  }
 }
