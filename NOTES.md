@@ -42,7 +42,6 @@
 - If only some of a difference's bytes are meant, its input ends in the first-ranked of the others.
 - A line that matches something that was reached is used, even if another line matches it too or wins.
   If the tables are equivalent, every line is unused.
-- An accept file names a packed table's states as they read back, so as s0, s1 and so on.
 - `compare --out` leaves its file alone when no difference is shown.
 - `--out` is refused if it names a table or an accept file that the command reads, though their own
   mistakes are reported first. A file is replaced whole or not at all.
@@ -51,7 +50,6 @@
 - Output that can't be written ends a command with 2, but a closed pipe on standard output ends it with 141.
 - A merged state keeps the name of the member that the shortest input reaches, with ties going to lower
   bytes. `shrink` lists states in that order, and doesn't keep the source's comments or named sets.
-- A packed table has no names for its states. They read back as s0, s1 and so on, in `shrink`'s order.
 - A packed table has a step for every state and byte class, so that a scanner can index it, even where
   that makes it larger than its text.
 - The notation has no closing line, so a text that's cut short can be a good table.

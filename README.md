@@ -40,6 +40,11 @@ every state and byte class, so that a scanner can index it, and so it can be lar
     $ scantab pack examples/tuned.table --out tmp/numbers.packed
     packed 13 states into 10 (2 merged, 1 unreachable) and 8 byte classes, in 223 bytes
 
+The names of states aren't packed. In every command, and in an accept file, they're `packed_0`, `packed_1` and
+so on, in `shrink`'s order. **Such a name is only a position in one packed table.** Once the table is changed
+and packed again, it can mean another state, and an accept line that uses it gets no warning. The same goes for
+packing a text whose own states have such names, as one that `shrink` printed from a packed table does.
+
 **trace** feeds a file or standard input through a table, and prints each byte's offset, step and
 action. `--chunk N` cuts the sample into chunks of N bytes, and `--actions` prints only the actions.
 

@@ -121,7 +121,7 @@ test "pack saves a table that the other commands read" with scenarios {
 
     expect run_command("compare packed numbers").exit_code == 0
     expect run_command("compare packed overtuned").exit_code == 1
-    expect run_command("shrink packed").stdout.starts_with("start s0\n")
+    expect run_command("shrink packed").stdout.starts_with("start packed_0\n")
     expect run_command("trace packed sample --actions")
       == run_command("trace tuned sample --actions")
   })
@@ -264,7 +264,7 @@ test "long names are whole in traces, verdicts, and shrunk and packed tables" wi
     write_file("shrunk", run_command("shrink x").stdout)
     expect run_command("pack y -o packed").exit_code == 0
     expect run_command("compare shrunk packed").stdout
-      .ends_with("  shrunk: state {name}S gives {name}X\n  packed: state s0 gives {name}Y\n")
+      .ends_with("  shrunk: state {name}S gives {name}X\n  packed: state packed_0 gives {name}Y\n")
   })
 }
 
@@ -366,9 +366,9 @@ test "--all gives no line numbers for a packed table" with scenarios {
     expect run_command("compare --all old.packed renamed.table") == prints(1, [
       `different: a shortest input that shows it is "0" (1 byte)`,
       "on its last byte, '0':",
-      "  old.packed: state s0 gives begin",
+      "  old.packed: state packed_0 gives begin",
       "  renamed.table:3: state top gives open",
-      "  allow s0 top '0'..'9' -> begin open",
+      "  allow packed_0 top '0'..'9' -> begin open",
       "1 difference",
     ])
   })
@@ -603,7 +603,7 @@ test "compare prefers text for a packed table too" with scenarios {
       `different: a shortest input that shows it is "0a" (2 bytes)`,
       "at its end:",
       "  new.table: state bad gives no action",
-      "  old.packed: state s3 gives error",
+      "  old.packed: state packed_3 gives error",
     ])
   })
 }
@@ -753,5 +753,24 @@ test "a line about a text's state doesn't accept a change to another once they'r
     expect run_command("compare old.table new.table --accept meant").exit_code == 1
     expect run_command("compare old.packed new.packed --accept meant")
       == refuses("meant:1: there's no state named s1 in the first table")
+  })
+}
+
+test "every command names a packed table's states by their positions" with scenarios {
+  with_lost_action(() => {
+    write_lines("numbered", ["allow packed_1 packed_2 end -> emit -"])
+    expect run_command("compare old.packed new.packed --accept numbered") == prints(1, [
+      `different: a shortest input that shows it is "0" (1 byte)`,
+      "at its end:",
+      "  old.packed: state packed_1 gives emit",
+      "  new.packed: state packed_1 gives no action",
+      "  allow packed_1 packed_1 end -> emit -",
+      "1 difference",
+      "unused: numbered:1",
+    ])
+    expect run_command("trace new.packed", input: "a")
+      == prints(0, ["0 'a' packed_0 -> packed_2", "1 end packed_2 emit"])
+    expect run_command("shrink new.packed").stdout
+      .ends_with("state packed_2\n  else -> packed_2\n  end emit\n")
   })
 }

@@ -83,7 +83,8 @@ pub fn encode(source: Table) -> List<u8> {
   bytes
 }
 
-// The names of states aren't packed, so they come back as s0, s1 and so on.
+// The names of states aren't packed, so they come back as packed_0, packed_1 and so on. With names
+// that a text is likely to have, its accept file would still be read, but would mean other states.
 pub fn decode(bytes: [u8]) -> Table fails Damage {
   claim never panics
   claim terminates
@@ -120,7 +121,7 @@ pub fn decode(bytes: [u8]) -> Table fails Damage {
   }
 
   if bits.align() != 0 { fail :bad_padding }
-  state_names = List.filled_by(shape.states, state => "s{state}")
+  state_names = List.filled_by(shape.states, state => "packed_{state}")
   Table {
     state_names,
     action_names,

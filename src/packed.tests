@@ -35,7 +35,7 @@ test "the format, worked by hand" {
 fn expect_round_trip(source: Table) {
   expect encode(source) == plain_bytes(source)
   read_back = decode(encode(source))
-  state_names = List.filled_by(source.state_count(), state => "s{state}")
+  state_names = List.filled_by(source.state_count(), state => "packed_{state}")
   expect read_back == Table { ..source, state_names }
 }
 

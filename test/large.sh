@@ -104,7 +104,7 @@ code=0
 "$PROGRAM" compare a renamed --out shown > out || code=$?
 expect_same "$code" 1
 expect_same "$(tail -n 3 out)" "on its last byte, 0x07:
-  a: state s69999 gives a69999
+  a: state packed_69999 gives a69999
   renamed: state s69999 gives a4463"
 expect_same "$("$PROGRAM" trace named shown --actions)" "69999 0x07 a69999
 70000 end e69999"
