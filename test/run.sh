@@ -84,6 +84,12 @@ expect_text err 'packed 2 states into 2'
 "$PROGRAM" trace quotes shown | cmp - piped
 expect_text err 'different: '
 
+# If both streams lead there, the messages would have nowhere else to go.
+for command in 'pack quotes' 'compare quotes lax'; do
+  expect_exit 2 sh -c '"$PROGRAM" $0 --out /dev/stdout 2>&1' "$command"
+  expect_text out '--out'
+done
+
 expect_exit 2 "$PROGRAM" trace missing sample
 expect_text err 'no such file or folder'
 
