@@ -64,6 +64,16 @@ claim before io.save_or_print(out, _) {
 
 claim never uses files except [files.read, io.save_or_print]
 
+// No message is mixed into what's saved. Each comes after the save, on a stream that was found
+// beforehand not to lead there.
+claim before print(stream, _) {
+  every save(out, _) returned _ { leads_to(out, stream) returned false }
+}
+
+claim before save(_, _) { print never called }
+claim before leads_to(_, _) { save never called }
+claim never uses io.save_or_print except [save]
+
 // No input is opened until it's been found not to be a pipe that an earlier one has used up.
 claim before io.reader(path) { is_unread(path) }
 claim before io.reader_or_stdin(path) { is_unread(path else stdin_path()) }

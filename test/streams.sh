@@ -1,13 +1,16 @@
 #!/bin/sh
 # Whatever --out leads to gets just the bytes that a plain file would, and the command's own words
-# still arrive whole somewhere else. This tries each command with each way of sharing a stream.
+# still arrive whole somewhere else, or it's refused. This tries each command with each way of
+# sharing a stream.
 set -u
 
 printf 'start a\nstate a\nelse -> a\n' > quiet
 printf 'start a\nstate a\n0xff -> a high\nelse -> a\n' > loud
 echo 'allow a a end -> - high' > unused
+echo 'allow a a 0xff -> - high' > meant
 ln -s /dev/stdout to_stdout
 ln -s /dev/stderr to_stderr
+mkfifo named
 
 # run OUT: runs $command, and keeps its exit code.
 run() {
@@ -17,7 +20,8 @@ run() {
 
 failures=0
 for command in 'compare quiet loud' 'compare quiet quiet' 'compare --all quiet loud' \
-  'compare --accept=unused quiet loud' 'pack loud'
+  'compare --all quiet quiet' 'compare --accept=unused quiet loud' \
+  'compare --accept=meant quiet loud' 'pack loud'
 do
   : > expected_saved
   run expected_saved > expected_words 2>&1
@@ -43,12 +47,43 @@ do
     done
   done
 
+  # If both streams lead there, it gets the refusal and nothing else.
+  for way in \
+    'run /dev/stdout > saved 2>&1' \
+    'run /dev/stdout 2>&1 | cat > saved' \
+    'run /dev/stderr > saved 2>&1' \
+    'run to_stderr 2>&1 | cat > saved' \
+    'run /dev/fd/3 2>&1 3>&1 | cat > saved' \
+    'run saved > saved 2>&1' \
+    'run saved >> saved 2>> saved' \
+    'run named > named 2>&1 & cat named > saved; wait'
+  do
+    rm -f saved code
+    eval "$way"
+    set -- $way
+    echo "scantab: $2: --out can't be where both standard output and standard error go" \
+      | cmp -s - saved && [ "$(cat code)" = 2 ] && continue
+    echo "$command: $way: not refused"
+    failures=$((failures + 1))
+  done
+
+  run /dev/null > /dev/null 2>&1
+  cmp -s code expected_code || { echo "$command: /dev/null was refused"; exit 1; }
+
   # Nobody reads /dev/null, so words that were sent there aren't moved.
   case $command in
     pack*) run /dev/null 2> /dev/null > words ;;
     *) run /dev/null > /dev/null 2> words ;;
   esac
   [ ! -s words ] || { echo "$command: words came back from /dev/null"; exit 1; }
+done
+
+# A mistake in a table or an accept file is reported ahead of that refusal.
+echo nonsense > bad
+for command in 'pack bad' 'compare quiet bad' 'compare --all quiet bad' \
+  'compare --accept=bad quiet loud'
+do
+  run /dev/stdout 2>&1 | grep -q '^scantab: bad:1: ' || { echo "$command: no mistake"; exit 1; }
 done
 
 [ "$failures" = 0 ]
