@@ -25,6 +25,7 @@
     really shows on its input, and on no shorter one that's followed.
 11. Preferring text never changes whether two tables are called equivalent or different.
 12. `--out` saves exactly the input that's shown, or the first one of a list.
+13. If a command saves to `--out` and exits with 0 or 1, what's there has none of its messages mixed in.
 
 ## Other rules that a user would notice
 - Actions are compared by name. The names of states never matter.
@@ -47,6 +48,8 @@
   mistakes are reported first. A file is replaced whole or not at all.
 - `compare` prints its verdict or list on standard output, and `pack` its summary on standard error. If
   `--out` leads to the same pipe or file, they use the other stream, so that it gets only the saved bytes.
+- If both streams lead there, `--out` is refused, whatever the verdict would be, unless it's a terminal or
+  /dev/null. Mistakes in the tables or the accept file are reported first.
 - Output that can't be written ends a command with 2, but a closed pipe on standard output ends it with 141.
 - A merged state keeps the name of the member that the shortest input reaches, with ties going to lower
   bytes. `shrink` lists states in that order, and doesn't keep the source's comments or named sets.

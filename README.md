@@ -57,7 +57,8 @@ action. `--chunk N` cuts the sample into chunks of N bytes, and `--actions` prin
     3 end fraction emit_float
 
 Any input can be a pipe. But a pipe can be read only once, so if two of a command's inputs are the same
-one, by whatever names, it refuses before reading any.
+one, by whatever names, it refuses before reading any. `--out` can be a pipe too, but it's refused if standard
+output and standard error both lead to its pipe or file, as with `--out /dev/stdout > saved 2>&1`.
 
 A bad table, file or option exits with 2, and running out of memory with 102.
 
@@ -195,6 +196,8 @@ answer. If one failed, the command would panic and exit with 101.
   file that was read. Both rest on asking the system first, so they don't hold if another program moves
   files during the run. That a shared pipe is refused before anything is read, and that other inputs
   aren't refused, is only tested.
+- **Nothing mixed in.** If `compare` saves to `--out`, it prints only on a stream that was found not to lead
+  there. Finding where a stream leads is only tested, and so is `pack`'s summary.
 
 The checks and proofs are about tables as they were read. **Only tested,** mostly against a plain model
 on random tables, some with rules for any of the 256 bytes:
@@ -206,9 +209,7 @@ on random tables, some with rules for any of the 256 bytes:
   whenever there's one among them;
 - that a shrunk table has the fewest states and byte classes, its names and comments, and that equivalent
   tables pack alike;
-- that a file is replaced whole or not at all, and the exit codes for trouble;
-- that no verdict or summary is mixed into what `--out` saves. It can be if standard output and standard
-  error both lead there, as with `--out /dev/stdout 2>&1`.
+- that a file is replaced whole or not at all, and the exit codes for trouble.
 
 Plain comparing and shrinking take time and memory that are close to linear in states × byte classes. On
 one core, two random tables of 1,000,000 states (120 MB of text each) were compared in 8 s and 550 MB,

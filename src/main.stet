@@ -154,7 +154,7 @@ fn run_compare(left_file: cli.File, right_file: cli.File, options: Compare) -> u
   left = load(left_file)
   right = load(right_file)
   if options.out is some(out) { refuse_to_overwrite(out, [left_file, right_file]) }
-  stream = verdict_stream(options)
+  stream = message_stream(options.out, :output)
   match verdicts.compare(left, right) {
     :equivalent => {
       print(stream, reports.equivalent)
@@ -219,7 +219,7 @@ fn run_review(left_file: cli.File, right_file: cli.File, options: Compare) -> u8
     if options.accept is some(file) { refuse_to_overwrite(out, [file], "the accept file") }
   }
 
-  stream = verdict_stream(options)
+  stream = message_stream(options.out, :output)
   review = reviews.review(left.table, right.table, accepted)
   if options.out is some(out) and review.differences.first() is some(first) {
     save(out, review.input_for(first))
@@ -254,10 +254,6 @@ fn print_review(stream: Stream, review: Review, left: Source, right: Source) {
   print(stream, reports.closing(review))
 }
 
-fn verdict_stream(options: Compare) -> Stream {
-  if options.out is some(out) and leads_to(out, :output) { :error } else { :output }
-}
-
 fn run_shrink(file: cli.File) -> u8 {
   claim before print(_, text) {
     any load(named) returned source {
@@ -282,13 +278,13 @@ fn run_pack(file: cli.File, options: Pack) -> u8 {
 
   source = load(file)
   refuse_to_overwrite(options.out, [file])
-  is_stderr_taken = leads_to(options.out, :error)
+  stream = message_stream(options.out, :error)
   shrunk = shrinking.shrink(source)
   bytes = outputs.packed_bytes(source, shrunk)
   save(options.out, bytes)
 
   summary = reports.packing(shrunk, bytes.size)
-  if is_stderr_taken { print(:output, "{summary}\n") } else { io.print_error(summary) }
+  if stream == :output { print(:output, "{summary}\n") } else { io.print_error(summary) }
   0
 }
 
@@ -370,6 +366,17 @@ fn print(stream: Stream, text: Str) {
   match stream {
     :output => io.with_stdout(add => add(text))
     :error => if Stderr.write(text) is :failed(reason) { fail io.error("/dev/stderr", reason) }
+  }
+}
+
+// Returns the stream for a command's messages, which is the usual one unless --out leads there.
+fn message_stream(out: cli.File?, usual: Stream) -> Stream {
+  file = out else return usual
+  if not leads_to(file, usual) { return usual }
+  other: Stream = if usual == :output { :error } else { :output }
+  if not leads_to(file, other) { return other }
+  fail Trouble {
+    message: "{file.text()}: --out can't be where both standard output and standard error go",
   }
 }
 

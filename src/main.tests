@@ -102,6 +102,14 @@ test "no command overwrites a table that it reads" with scenarios {
   })
 }
 
+test "--out may be the terminal that both streams go to" with scenarios {
+  with_tool(() => {
+    process = start_command("compare numbers overtuned --out /dev/stdout", has_terminal: true)
+    expect process.wait_for_exit(1m) == 1
+    expect process.terminal_output().starts_with("0e++different: ")
+  })
+}
+
 test "shrink prints a table that compare accepts" with scenarios {
   with_tool(() => {
     shrunk = run_command("shrink tuned")
