@@ -285,6 +285,25 @@ test "a bad table, file or option exits with 2" with scenarios {
   })
 }
 
+test "an option that's given twice is refused before anything is read or saved" with scenarios {
+  with_tool(() => {
+    (command, option) = each(
+      ("compare numbers overtuned --accept missing --accept meant -o x", "--accept"),
+      ("compare --accept=meant gap missing --accept meant", "--accept"),
+      ("compare --all numbers overtuned --all -o x", "--all"),
+      ("compare numbers overtuned -o x -ox", "--out"),
+      ("pack numbers --out x --out y", "--out"),
+      ("pack numbers --out x -o y", "--out"),
+      ("pack -o x gap --out=y", "--out"),
+      ("trace numbers sample --chunk 1 --chunk 2", "--chunk"),
+      ("trace gap --chunk 2 --chunk=2", "--chunk"),
+    )
+    write_file("meant", "")
+    expect run_command(command) == refuses("{option} was given twice (see --help)")
+    expect read_file_bytes("x") is none and read_file_bytes("y") is none
+  })
+}
+
 test "a reader that goes away ends the tool with 141" with scenarios {
   with_tool(() => {
     process = start_command(
