@@ -26,6 +26,7 @@
 11. Preferring text never changes whether two tables are called equivalent or different.
 12. `--out` saves exactly the input that's shown, or the first one of a list.
 13. If a command saves to `--out` and exits with 0 or 1, what's there has none of its messages mixed in.
+14. No option that I give is silently replaced by a later one.
 
 ## Other rules that a user would notice
 - Actions are compared by name. The names of states never matter.

@@ -101,7 +101,7 @@ spec fn is_unread(path: Path) -> Bool {
 fn stdin_path() -> Path { "/dev/stdin" }
 
 fn main() -> u8 {
-  options = cli.read<Options>("scantab") catch e { return cli.report(e) }
+  options = read_options() catch e { return cli.report(e) }
   run(options.command) catch e {
     message = match e {
       Trouble(trouble) => trouble.message
@@ -110,6 +110,19 @@ fn main() -> u8 {
 
     io.report(exit_trouble, "scantab: {system.unquoted_line(message)}")
   }
+}
+
+fn read_options() -> Options {
+  options = cli.read<Options>("scantab", reject_repeats: true)
+
+  // That lets a flag be repeated. A List would count it, but the help would call it repeatable.
+  args = Env.args()
+  options_end = args.find_where(arg => arg == "--") else args.size
+  if args[..options_end].count(arg => arg == "--all") > 1 {
+    fail cli.invalid("scantab", "--all was given twice")
+  }
+
+  options
 }
 
 // Returns the exit code.

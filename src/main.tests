@@ -304,6 +304,15 @@ test "an option that's given twice is refused before anything is read or saved" 
   })
 }
 
+test "a file that's named like an option isn't a repeat of it" with scenarios {
+  with_tool(() => {
+    write_file("--all", numbers)
+    expect run_command("compare --all -- --all --all") == run_command("compare numbers numbers")
+    write_file("--all", "")
+    expect run_command("compare numbers overtuned --all --accept=--all").exit_code == 1
+  })
+}
+
 test "a reader that goes away ends the tool with 141" with scenarios {
   with_tool(() => {
     process = start_command(
