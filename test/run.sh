@@ -60,7 +60,7 @@ for name in soft hard; do
 done
 cmp lax original
 
-# A verdict that can't be written is trouble, whichever verdict it was.
+# Output that can't be written is trouble, whatever the verdict was.
 if [ -w /dev/full ]; then
   expect_exit 2 sh -c '"$PROGRAM" compare quotes packed > /dev/full'
   expect_exit 2 sh -c '"$PROGRAM" compare quotes lax > /dev/full'
@@ -68,6 +68,10 @@ if [ -w /dev/full ]; then
   expect_exit 2 sh -c '"$PROGRAM" compare --all quotes lax > /dev/full'
   expect_exit 2 sh -c '"$PROGRAM" shrink quotes > /dev/full'
   expect_exit 2 sh -c '"$PROGRAM" trace quotes sample > /dev/full'
+  expect_exit 2 sh -c '"$PROGRAM" pack quotes --out saved 2> /dev/full'
+  cmp saved packed
+  expect_exit 2 sh -c '"$PROGRAM" --help > /dev/full'
+  expect_exit 2 sh -c '"$PROGRAM" pack --help > /dev/full'
 fi
 
 # So is a file that can't be saved, and then there's no verdict.
