@@ -74,6 +74,12 @@ claim before save(_, _) { print never called }
 claim before leads_to(_, _) { save never called }
 claim never uses io.save_or_print except [save]
 
+// All that's printed goes through a call that fails if it's lost, except for reports of trouble.
+claim never uses Stdout except [io.with_stdout, save, cli.read, cli.report]
+claim never uses Log except [print, cli.report, io.report]
+claim before cli.read(prints_help: prints_help) { not prints_help }
+claim before cli.report(e) { e.reason != :help }
+
 // No input is opened until it's been found not to be a pipe that an earlier one has used up.
 claim before io.reader(path) { is_unread(path) }
 claim before io.reader_or_stdin(path) { is_unread(path else stdin_path()) }
@@ -101,6 +107,10 @@ spec fn is_unread(path: Path) -> Bool {
 fn stdin_path() -> Path { "/dev/stdin" }
 
 fn main() -> u8 {
+  // Lost output is never taken for an answer.
+  claim result == exit_trouble
+    or (print never failed and io.with_stdout never failed and save never failed)
+
   options = read_options() catch e { return cli.report(e) }
   run(options.command) catch e {
     message = match e {
