@@ -27,6 +27,7 @@
 12. `--out` saves exactly the input that's shown, or the first one of a list.
 13. If a command saves to `--out` and exits with 0 or 1, what's there has none of its messages mixed in.
 14. No option that I give is silently replaced by a later one.
+15. If something that a command prints can't be written, it never exits with 0 or 1.
 
 ## Other rules that a user would notice
 - Actions are compared by name. The names of states never matter.
@@ -52,6 +53,7 @@
 - If both streams lead there, `--out` is refused, whatever the verdict would be, unless it's a terminal or
   /dev/null. Mistakes in the tables or the accept file are reported first.
 - Output that can't be written ends a command with 2, but a closed pipe on standard output ends it with 141.
+  What was already saved to `--out` stays, whole.
 - A merged state keeps the name of the member that the shortest input reaches, with ties going to lower
   bytes. `shrink` lists states in that order, and doesn't keep the source's comments or named sets.
 - A packed table has a step for every state and byte class, so that a scanner can index it, even where

@@ -197,8 +197,10 @@ answer. If one failed, the command would panic and exit with 101.
   file that was read. Both rest on asking the system first, so they don't hold if another program moves
   files during the run. That a shared pipe is refused before anything is read, and that other inputs
   aren't refused, is only tested.
-- **Nothing mixed in.** If `compare` saves to `--out`, it prints only on a stream that was found not to lead
-  there. Finding where a stream leads is only tested, and so is `pack`'s summary.
+- **Nothing mixed in.** If a command saves to `--out`, its verdict, list or summary goes only to a stream that
+  was found not to lead there. Finding where a stream leads, and which uses are refused, is only tested.
+- **Lost output.** If a write fails for a verdict, a list, a table, a trace, a summary or the help, the command
+  never ends with 0 or 1. That a closed pipe on standard output ends it with 141 is only tested.
 
 The checks and proofs are about tables as they were read. **Only tested,** mostly against a plain model
 on random tables, some with rules for any of the 256 bytes:

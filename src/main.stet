@@ -111,8 +111,7 @@ fn main() -> u8 {
   claim result == exit_trouble
     or (print never failed and io.with_stdout never failed and save never failed)
 
-  options = read_options() catch e { return cli.report(e) }
-  run(options.command) catch e {
+  run() catch e {
     message = match e {
       Trouble(trouble) => trouble.message
       io.Error(error) => "{error}"
@@ -122,8 +121,8 @@ fn main() -> u8 {
   }
 }
 
-fn read_options() -> Options {
-  options = cli.read<Options>("scantab", reject_repeats: true)
+fn read_command() -> Command {
+  options = cli.read<Options>("scantab", reject_repeats: true, prints_help: false)
 
   // That lets a flag be repeated. A List would count it, but the help would call it repeatable.
   args = Env.args()
@@ -132,11 +131,17 @@ fn read_options() -> Options {
     fail cli.invalid("scantab", "--all was given twice")
   }
 
-  options
+  options.command
 }
 
 // Returns the exit code.
-fn run(command: Command) -> u8 {
+fn run() -> u8 {
+  command = read_command() catch e {
+    if e.reason != :help { return cli.report(e) }
+    print(:output, e.help.map(line => "{line}\n").join(""))
+    return 0
+  }
+
   match command {
     :compare(before, after, options) => if options.all or options.accept is not none {
       run_review(before, after, options)
@@ -305,9 +310,7 @@ fn run_pack(file: cli.File, options: Pack) -> u8 {
   shrunk = shrinking.shrink(source)
   bytes = outputs.packed_bytes(source, shrunk)
   save(options.out, bytes)
-
-  summary = reports.packing(shrunk, bytes.size)
-  if stream == :output { print(:output, "{summary}\n") } else { io.print_error(summary) }
+  print(stream, "{reports.packing(shrunk, bytes.size)}\n")
   0
 }
 
