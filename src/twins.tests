@@ -1,5 +1,7 @@
+import sim
 import ./model { Model }
 import ./notation
+import ./tables { Table }
 
 test "two states are twins exactly if no input tells them apart" (seed: u32) {
   (a, b) = model.random_rewrite(seed)
@@ -12,4 +14,26 @@ test "two states are twins exactly if no input tells them apart" (seed: u32) {
       expect found.has(Pair { left: State(p), right: State(q) }) == (length is none)
     }
   }
+}
+
+// Returns a ring of states, which take turns with this many actions.
+fn ring(size: Int, class_count: Int, action_count: Int) -> Table {
+  var text = "start s0\n"
+  for state in 0..size {
+    text.add("state s{state}\nelse -> s{(state + 1) % size} a{state % action_count}\n")
+  }
+
+  for byte in 1..class_count { text.add("0x{byte.hex(2)} -> s0\n") }
+  notation.parse(text)
+}
+
+// This counts memory that's freed again too. slow/memory.sh measures the real peak.
+fn bytes_to_find(left: Table, right: Table) -> Int {
+  pairing = Pairing.new(left, right)
+  sim.bytes_allocated(() => { _ = Twins.find(pairing) })
+}
+
+test "a small table's many classes take no memory for each state of a large one" {
+  large = ring(2000, 1, 1)
+  expect bytes_to_find(large, ring(3, 256, 1)) < bytes_to_find(large, ring(3, 1, 1)) + 100_000
 }
