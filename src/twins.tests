@@ -1,3 +1,4 @@
+import random
 import sim
 import ./model { Model }
 import ./notation
@@ -36,4 +37,14 @@ fn bytes_to_find(left: Table, right: Table) -> Int {
 test "a small table's many classes take no memory for each state of a large one" {
   large = ring(2000, 1, 1)
   expect bytes_to_find(large, ring(3, 256, 1)) < bytes_to_find(large, ring(3, 1, 1)) + 100_000
+}
+
+test "memory grows only with each table's own states and steps" (seed: u32) {
+  var rng = random.new(seed)
+  rings = List.filled_by(2, _ => {
+    ring(1 << rng.below(10), 1 << rng.below(9), 1 << rng.below(10))
+  })
+
+  allowance = rings.sum(one => 500 * one.state_count() + 30 * one.steps.size)
+  expect bytes_to_find(rings[0], rings[1]) < 100_000 + allowance
 }
