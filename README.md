@@ -145,10 +145,28 @@ were changed, that's one pair for each state: three changes among 1,000,000 stat
 700 MB, nearly all spent reading the two tables (120 MB each).
 
 **The worst case** for tables of m and n states is m × n pairs, even if the list is short, as when they
-count the same bytes in loops of different lengths. Time then grows as m × n × 256. Memory grows by about
-40 bytes for each pair, and up to about 200 for each difference that's reached, of which a pair can have
-257. Loops of 10,007 and 10,009 states, which make 100 million pairs, took 21 s and 3.4 GB. Printing takes
-time for each byte of each listed input, which can be up to m × n bytes long, but holds only one at a time.
+count the same bytes in loops of different lengths. Time then grows as m × n × 256. Loops of 10,007 and 10,009
+states, which make 100 million pairs, took 21 s and 3.4 GB. Printing takes time for each byte of each listed
+input, which can be up to m × n bytes long, but holds only one at a time.
+
+**To size a machine,** take the memory that plain `compare` needs for the same tables. For any two tables,
+`--all` adds at most 10 MB, and:
+
+| Bytes | For each |
+|-:|-|
+| 60 | pair of states that's reached |
+| 250 | difference that's reached, accepted or not, of which a pair can have 257 |
+| 200 | state, rule and action of either table |
+| 20 | step of either table, which has one for each of its states and each of its own byte classes |
+| 8 | byte of the longest entry in the list, where a byte of the input can take four |
+
+A table's byte classes are the groups of bytes that none of its rules tells apart, so it has up to 256.
+`--accept` also adds up to 500 bytes for each line of its file, 8 for each byte of the `unused` lines, and twice
+the size of the three files.
+
+So a million states of one class, beside three states of 256 classes, with 2 million pairs, add at most 560 MB.
+They took 200 MB in all, as plain `compare` did. Two tables of a million states and 256 classes add at most
+11.3 GB, and went from 4.2 GB to 8.9 GB.
 
 ## How sure it is
 
@@ -212,7 +230,8 @@ on random tables, some with rules for any of the 256 bytes:
   whenever there's one among them;
 - that a shrunk table has the fewest states and byte classes, its names and comments, and that equivalent
   tables pack alike;
-- that a file is replaced whole or not at all, and the exit codes for trouble.
+- that a file is replaced whole or not at all, and the exit codes for trouble;
+- the worst case for memory, which slow/memory.sh measures.
 
 Plain comparing and shrinking take time and memory that are close to linear in states × byte classes. On
 one core, two random tables of 1,000,000 states (120 MB of text each) were compared in 8 s and 550 MB,

@@ -2,90 +2,135 @@
 //
 // States start out in blocks by the actions that they give at once. A block is split whenever a
 // byte takes some of its states into a given block, the splitter, and the others elsewhere.
+//
+// Two tables can be merged together. Each keeps its own classes, since the two can have 256 between
+// them where the larger has just one.
+import ./byte_sets { ByteSet }
 import ./joint { Joint }
-import ./tables { Action, ClassCount, State, Step, Table }
+import ./tables { Action, State, Table, no_action }
 
 pub type BlockId = u32
 
-// The steps and end actions of one table, or of two that are seen as one.
-type Rows { class_count: ClassCount, steps: [Step], end_actions: [Action] }
-
-fn Rows.state_count(self) -> Size { @end_actions.size }
-
-fn Rows.row(self, state: State) -> [Step] {
-  first = Int(state) * @class_count
-  @steps[first..first + @class_count]
-}
-
 // Returns each state's block. Two states share one exactly if no input tells them apart.
 pub fn find_blocks(source: Table) -> List<BlockId> {
-  refine(Rows {
-    class_count: source.class_count,
-    steps: source.steps,
-    end_actions: source.end_actions,
-  })
+  var probes = List.filled(source.class_count, u8(0))
+  for byte, class in source.class_of { probes[class] = u8(byte) }
+  partition = Partition.new(ActionBlocks.new(source).of_states)
+  refine(partition, [Arrivals.new(source, 0)], probes)
 }
 
 // The same, for the states of two tables together.
 pub fn find_joint_blocks(both: Joint) -> List<BlockId> {
-  var steps = List<Step>()
-  steps.reserve(both.state_count() * both.probes.size)
-  for state in 0..both.state_count() {
-    for byte in both.probes { steps.push(both.step(State(state), byte)) }
-  }
-
-  end_actions = List.filled_by(both.state_count(), state => both.end_action(State(state)))
-  refine(Rows { class_count: both.probes.size, steps, end_actions })
+  partition = Partition.new(joint_action_blocks(both))
+  left = Arrivals.new(both.left, 0)
+  right = Arrivals.new(both.right, both.left.state_count())
+  refine(partition, [left, right], both.probes)
 }
 
-fn refine(source: Rows) -> List<BlockId> {
-  var partition = Partition.new(blocks_by_actions(source))
-  arrivals = Arrivals.new(source)
-  var by_class = List.filled(source.class_count, List<State>()), classes_met = List<u8>()
+// `probes` has a byte from each group that none of the tables tells apart.
+fn refine<n>(
+  take partition: Partition,
+  take sources: [Arrivals; n],
+  probes: [u8],
+) -> List<BlockId> {
+  var probe_set = ByteSet.empty()
+  for byte in probes { probe_set.add(byte) }
 
   // Each block is a splitter once. That's enough even if it's split afterward, since the smaller
   // part becomes a new block, and what the whole and one part can't split, the other part can't
   // either.
   var splitter = 0
   while splitter < partition.blocks.size {
-    for state in partition.members_of(splitter) {
-      for arrival in arrivals.into(state) {
-        if by_class[arrival.class].is_empty() { classes_met.push(arrival.class) }
-        by_class[arrival.class].push(arrival.from)
+    var bytes = ByteSet.empty()
+    for edit arrivals in sources {
+      bytes = bytes.union(arrivals.gather(partition.members_of(splitter)))
+    }
+
+    var previous: u8? = none
+    bytes.intersection(probe_set).each(byte => {
+      // In a sparse table, most bytes bring the same states, which can't split anything again.
+      if previous is some(last) and sources.all(arrivals => arrivals.agree(byte, last)) { return }
+      previous = byte
+      for arrivals in sources {
+        for state in arrivals.gathered_for(byte) { partition.mark(state) }
       }
-    }
 
-    for class in classes_met {
-      partition.split_off(by_class[class])
-      by_class[class].clear()
-    }
+      partition.split_marked()
+    })
 
-    classes_met.clear()
     splitter += 1
   }
 
   partition.places.map(place => place.block)
 }
 
-// Numbers the blocks from 0, with no gaps.
-fn blocks_by_actions(source: Rows) -> List<BlockId> {
-  var known = Map<List<Action>, Bool>(), actions = List<Action>(), blocks = List<BlockId>()
+// A table's states, in blocks by the actions that they give at once. A block is a position in
+// `known`, whose keys have the end action and then the one for each class.
+type ActionBlocks { of_states: List<BlockId>, known: Map<List<Action>, Bool> }
+
+fn ActionBlocks.new(source: Table) -> ActionBlocks {
+  var known = Map<List<Action>, Bool>(), actions = List<Action>(), of_states = List<BlockId>()
   for state, end_action in source.end_actions {
     actions.clear()
     actions.push(end_action)
     for step in source.row(State(state)) { actions.push(step.action) }
-    blocks.push(BlockId(known.position_or_insert(actions[..], true)))
+    of_states.push(BlockId(known.position_or_insert(actions[..], true)))
+  }
+
+  ActionBlocks { of_states, known }
+}
+
+// Returns each state's block by the actions that it gives at once, numbered from 0 with no gaps.
+fn joint_action_blocks(both: Joint) -> List<BlockId> {
+  left = ActionBlocks.new(both.left)
+  var blocks = copy left.of_states, count = left.known.size, renumbered = List<BlockId>()
+  for own_block in ActionBlocks.new(both.right).of_states {
+    if own_block == renumbered.size {
+      actions = actions_by_left_class(both, State(blocks.size))
+      block = if actions is some(key) { left.known.position(key) else count } else { count }
+      if block == count { count += 1 }
+      renumbered.push(BlockId(block))
+    }
+
+    blocks.push(renumbered[own_block])
   }
 
   blocks
 }
 
+// Returns the key that a state would have in the left table, or none if it tells apart two bytes
+// that are in one class there.
+fn actions_by_left_class(both: Joint, state: State) -> List<Action>? {
+  var actions = List.filled(1 + both.left.class_count, no_action), seen = ByteSet.empty()
+  actions[0] = both.end_action(state)
+  for byte in both.probes {
+    class = both.left.class_of[byte]
+    action = both.step(state, byte).action
+    if seen.has(class) and actions[1 + Int(class)] != action { return none }
+    seen.add(class)
+    actions[1 + Int(class)] = action
+  }
+
+  actions
+}
+
 type Arrival { from: State, class: u8 }
 
-// Every step of a table, sorted by the state that it leads to.
-type Arrivals { all: List<Arrival>, starts: List<Int> }
+// Every step of a table, sorted by the state that it leads to. Its states are numbered from
+// `shift`.
+type Arrivals {
+  shift: Size,
+  class_of: [u8; 256],
+  class_bytes: List<ByteSet>,
+  all: List<Arrival>,
+  starts: List<Int>,
 
-fn Arrivals.new(source: Rows) -> Arrivals {
+  // For each class, the states that it takes into the latest splitter.
+  gathered: List<List<State>>,
+  classes_met: List<u8> = [],
+}
+
+fn Arrivals.new(source: Table, shift: Size) -> Arrivals {
   // Each start begins at the end of its state's run, and moves down as the run is filled.
   var starts = List.filled(source.state_count() + 1, 0)
   for step in source.steps { starts[step.next] += 1 }
@@ -95,14 +140,42 @@ fn Arrivals.new(source: Rows) -> Arrivals {
   for from in 0..source.state_count() {
     for class, step in source.row(State(from)) {
       starts[step.next] -= 1
-      all[starts[step.next]] = Arrival { from: State(from), class: u8(class) }
+      all[starts[step.next]] = Arrival { from: State(shift + from), class: u8(class) }
     }
   }
 
-  Arrivals { all, starts }
+  Arrivals {
+    shift,
+    class_of: source.class_of,
+    class_bytes: byte_sets.by_class(source),
+    all,
+    starts,
+    gathered: List.filled(source.class_count, List<State>()),
+  }
 }
 
-fn Arrivals.into(self, state: State) -> [Arrival] { @all[@starts[state]..@starts[state + 1]] }
+// Finds this table's steps into the splitter, and returns the bytes that they're for.
+fn Arrivals.gather(edit self, splitter: [State]) -> ByteSet {
+  for class in @classes_met { @gathered[class].clear() }
+  @classes_met.clear()
+
+  for member in splitter {
+    state = member - @shift
+    if not 0 <= state < @starts.size - 1 { continue }  // It's the other table's.
+    for arrival in @all[@starts[state]..@starts[state + 1]] {
+      if @gathered[arrival.class].is_empty() { @classes_met.push(arrival.class) }
+      @gathered[arrival.class].push(arrival.from)
+    }
+  }
+
+  var bytes = ByteSet.empty()
+  for class in @classes_met { bytes = bytes.union(@class_bytes[class]) }
+  bytes
+}
+
+fn Arrivals.gathered_for(self, byte: u8) -> [State] { @gathered[@class_of[byte]] }
+
+fn Arrivals.agree(self, a: u8, b: u8) -> Bool { @gathered_for(a) == @gathered_for(b) }
 
 // A block is the run first..end of `Partition.members`. During a split, its first `marked` members
 // are the ones that are leaving the others.
@@ -139,9 +212,8 @@ fn Partition.members_of(self, block: Int) -> [State] {
   @members[@blocks[block].first..@blocks[block].end]
 }
 
-// Separates these states, none of which is listed twice, from the others in their blocks.
-fn Partition.split_off(edit self, states: [State]) {
-  for state in states { @mark(state) }
+// Separates the marked states, none of which was marked twice, from the others in their blocks.
+fn Partition.split_marked(edit self) {
   while @touched.pop() is some(block) { @split(block) }
 }
 

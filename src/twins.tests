@@ -17,6 +17,20 @@ test "two states are twins exactly if no input tells them apart" (seed: u32) {
   }
 }
 
+test "twins are found between tables whose classes of bytes differ" (seed: u32) {
+  (a, b) = model.wide_rewrite(seed)
+  (first, second) = each((a, b), (b, a))
+  left = notation.parse(first.text())
+  right = notation.parse(second.text())
+  found = Twins.find(Pairing.new(left, right))
+  for p in 0..first.states.size {
+    for q in 0..second.states.size {
+      input = model.first_difference(Model { ..first, start: p }, Model { ..second, start: q })
+      expect found.has(Pair { left: State(p), right: State(q) }) == (input is none)
+    }
+  }
+}
+
 // Returns a ring of states, which take turns with this many actions.
 fn ring(size: Int, class_count: Int, action_count: Int) -> Table {
   var text = "start s0\n"
