@@ -1,11 +1,8 @@
 # Notes
 
 ## Open question
-- Should plain `compare` show a text input that's longer than the shortest difference? The ticket "Show me
-  an input that I can type" prefers text without a word about length. But SPEC.md, rule 2 and the verdict's
-  own words all promise a shortest input, so today text wins only among the shortest. If `"\x00"` and `"ab"`
-  both show a difference, `"\x00"` is shown. To show `"ab"`, those three would have to change, or it could go
-  on a line of its own.
+- Should `trace --actions --actions` be refused, as `--all --all` is? It's the one option that the ticket "Five
+  faults" doesn't list, and a second one replaces nothing, so today it's accepted.
 
 ## Rules that must always hold
 1. If I'm told that two tables are equivalent, they give the same actions on every input, including
@@ -60,7 +57,9 @@
   that makes it larger than its text.
 - The notation has no closing line, so a text that's cut short can be a good table.
 - A table's file is read as packed if its first byte is 0x89, whatever its name.
-- Only a table's first mistake is reported. Unreachable states have to be free of mistakes too.
+- Only one of a table's mistakes is reported. It's the first, except that a state that's named but never
+  declared is reported only once no line has another mistake and no state has a gap.
+- Unreachable states have to be free of mistakes too.
 - A mistake's message shows a word or a name of over 80 bytes as its first 80 and then `...`, after any
   closing quote. File names, lists of bytes, and names in any other output are never cut.
 - Two rules for one byte clash even if they agree, but one rule may list a byte twice.

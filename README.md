@@ -10,7 +10,8 @@ Build it with `stet build -o tmp/scantab`, and put that file on your PATH.
 
 **compare** shows what a change really does. It exits with 0 for equivalent tables and 1 for different
 ones. `--out FILE` saves the input that shows a difference, ready to be traced. With `--out /dev/stdout`
-it can be piped into `trace`, and the verdict goes to standard error. For `--all` and `--accept`, see
+it can be piped into `trace`, and the verdict goes to standard error. Equivalent tables send nothing down
+that pipe, and `trace` then traces the empty input. For `--all` and `--accept`, see
 [Reviewing a change](#reviewing-a-change).
 
     $ scantab compare examples/numbers.table examples/tuned.table
@@ -23,8 +24,9 @@ it can be piped into `trace`, and the verdict goes to standard error. For `--all
 
 Of the shortest inputs that show a difference, it prefers one that you can type. An input is *text* if each
 of its bytes is printable ASCII (0x20 to 0x7e), a tab, an LF or a CR, so the empty input is text too. Other
-bytes are shown only if no text of that length shows a difference, though a longer one still may. `--all` and
-`--accept` don't prefer text, so their first input can be another than plain `compare`'s.
+bytes are shown only if no text of that length shows a difference, though a longer one still may. A longer text
+never replaces a shortest input, and gets no line of its own. `--all` and `--accept` don't prefer text, so their
+first input can be another than plain `compare`'s.
 
 **shrink** prints the smallest table that behaves the same, with comments on what was merged or dropped.
 
@@ -80,7 +82,8 @@ A bad table, file or option exits with 2, and running out of memory with 102. `-
 BYTES is one or more of: a byte (`'a'`, `'\n'`, `0x80`), a range (`'a'..'z'`), any byte of a string
 (`"+-"`), or a set's name. Quotes hold printable ASCII, and the escapes `\n \r \t \\ \' \" \x80`. A name
 has ASCII letters, digits and underscores, and doesn't start with a digit. Each state needs exactly one
-rule for every byte, so the order of its rules never matters.
+rule for every byte, so the order of its rules never matters. A string has no ranges, so `"a-z"` is three
+bytes, and gets no warning.
 
 A comment can't hold a line break, since an editor could show the rest as a rule. That means CR, VT
 (0x0b), FF (0x0c), and U+0085, U+2028 or U+2029 in UTF-8, though one CR just before an LF or at the end
@@ -117,7 +120,7 @@ state may be `*`, for any, and `-` is no action. BYTES is as in a table, without
 alone. Blanks, comments and line endings are as in a table too. What a line matches isn't listed.
 - After `allow`, each table takes its own step, and comparing goes on.
 - **Nothing after a `stop` is checked:** neither the rest of that input, nor its end. Here, that's all that
-  follows a leading `+`, so try such inputs with `trace`.
+  follows a leading `+`, so try such inputs with `trace`. The `accepted` line doesn't say that a `stop` applied.
 - Where both match, `allow` wins. The order of lines never matters.
 
 `--accept` implies `--all`, and now shows what the new name was hiding:
@@ -145,9 +148,10 @@ were changed, that's one pair for each state: three changes among 1,000,000 stat
 700 MB, nearly all spent reading the two tables (120 MB each).
 
 **The worst case** for tables of m and n states is m × n pairs, even if the list is short, as when they
-count the same bytes in loops of different lengths. Time then grows as m × n × 256. Loops of 10,007 and 10,009
-states, which make 100 million pairs, took 21 s and 3.4 GB. Printing takes time for each byte of each listed
-input, which can be up to m × n bytes long, but holds only one at a time.
+count the same bytes in loops of different lengths. Changing one rule's next state can bring it on, and
+`--all` has no limit or warning. Time then grows as m × n × 256. Loops of 10,007 and 10,009 states, which make
+100 million pairs, took 21 s and 3.4 GB. Printing takes time for each byte of each listed input, which can be up
+to m × n bytes long, but holds only one at a time.
 
 **To size a machine,** take the memory that plain `compare` needs for the same tables. For any two tables,
 `--all` adds at most 10 MB, and:

@@ -225,6 +225,14 @@ test "every command refuses a bad table, and prints and saves nothing" with scen
   })
 }
 
+test "a gap is reported ahead of an earlier state that's never declared" with scenarios {
+  with_tool(() => {
+    write_file("bad.table", "start a\nstate a\n  else -> typo\nstate b\n  \"x\" -> a\n")
+    expect run_command("shrink bad.table")
+      == refuses("bad.table:4: state b has no rule for 0x00..'w' 'y'..0xff")
+  })
+}
+
 test "a comment can't hide a rule" with scenarios {
   with_tool(() => {
     write_file("old.table", "start s\nstate s\n  else -> s\n")
@@ -744,7 +752,7 @@ test "if no text shows a difference, the first of the shortest inputs does" with
   })
 }
 
-// This is rule 2 in NOTES.md, and its open question.
+// This is rule 2 in NOTES.md.
 test "a longer text doesn't replace a shortest input" with scenarios {
   with_removal(lexer.replace("else -> top", "0x00 -> bad\nelse -> top"), "end error", () => {
     expect run_command("compare old.table new.table --out shown") == prints(1, [
