@@ -62,8 +62,11 @@ Any input can be a pipe. But a pipe can be read only once, so if two of a comman
 one, by whatever names, it refuses before reading any. `--out` can be a pipe too, but it's refused if standard
 output and standard error both lead to its pipe or file, as with `--out /dev/stdout > saved 2>&1`.
 
-A bad table, file or option exits with 2, and running out of memory with 102. `--accept`, `--out` (or `-o`),
-`--chunk` and `--all` are each refused if they're given twice, even with the same value, before anything is read.
+A bad table, file or option exits with 2, and running out of memory with 102. Output that can't be written ends
+a command with 2 as well, but a closed pipe on standard output ends it with 141.
+
+`--accept`, `--out` (or `-o`), `--chunk` and `--all` are each refused if they're given twice, even with the same
+value, before anything is read. A second `--actions` replaces nothing, so it's accepted.
 
 ## The notation
 
