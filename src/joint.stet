@@ -1,4 +1,5 @@
 // Two tables seen as one, so that any state of either can be compared with any other.
+import ./ranking
 import ./tables { Action, State, Step, Table }
 
 // The left table's states keep their numbers, and the right one's come after them. Actions are
@@ -19,7 +20,7 @@ pub fn Joint.new(left: Table, right: Table) -> Joint {
   Joint {
     left,
     right,
-    probes: choose_probes(left, right, ranked_bytes()),
+    probes: choose_probes(left, right, ranking.ranked_bytes),
     right_actions: match_actions(left, right),
   }
 }
@@ -42,24 +43,11 @@ fn match_actions(left: Table, right: Table) -> List<Action> {
   numbers
 }
 
-// Whether a person can type all of an input.
-pub fn is_text(input: [u8]) -> Bool { input.all(byte => byte is ' '..='~' | '\t' | '\n' | '\r') }
-
-// The bytes of text, in the order that breaks ties between inputs.
-const readable_bytes: [u8] = "abcdefghijklmnopqrstuvwxyzABCDEFGHIJKLMNOPQRSTUVWXYZ0123456789"
-  + "!\"#$%&'()*+,-./:;<=>?@[\\]^_`\{|}~ \n\t\r"
-
-// Returns all of the bytes, in the order that breaks ties between inputs.
-pub fn ranked_bytes() -> List<u8> {
-  claim every byte: u8 { result.has(byte) }
-
-  var ranked = copy readable_bytes
-  for byte in 0..256 { ranked.push_unique(u8(byte)) }
-  ranked
-}
-
 // Like `probes`, but for inputs that are text.
-pub fn Joint.text_probes(self) -> List<u8> { choose_probes(@left, @right, readable_bytes) }
+pub fn Joint.text_probes(self) -> List<u8> {
+  text = ranking.text_bytes()
+  choose_probes(@left, @right, ranking.ranked_bytes.filter(byte => text.has(byte)))
+}
 
 fn choose_probes(left: Table, right: Table, bytes: [u8]) -> List<u8> {
   claim every byte in bytes { has_probe(left, right, result, byte) }

@@ -2,6 +2,7 @@
 import ./byte_sets { ByteSet }
 import ./events { EventSet }
 import ./joint
+import ./ranking
 import ./tables { Action, Event, State, Table }
 
 pub data Pair { left: State, right: State }
@@ -15,7 +16,6 @@ pub data Mismatch { change: Change, events: EventSet }
 pub type Pairing {
   pub readonly left: read Table,
   pub readonly right: read Table,
-  pub readonly ranked_bytes: List<u8>,
 
   // For each byte, the ones that neither table tells from it.
   groups: List<ByteSet>,
@@ -23,7 +23,6 @@ pub type Pairing {
   // The probes among all of the bytes, which are what most pairs need.
   probes: List<u8>,
 }
-  claim every byte: u8 { @ranked_bytes.has(byte) }
   claim @groups.size == 256
     and every a: u8, b: u8 { @groups[a].has(b) == joint.are_alike(@left, @right, a, b) }
   claim every byte: u8 {
@@ -41,9 +40,8 @@ pub fn Pairing.new(left: Table, right: Table) -> Pairing {
     in_left[left.class_of[byte]].intersection(in_right[right.class_of[byte]])
   })
 
-  ranked_bytes = joint.ranked_bytes()
-  probes = choose_probes(ranked_bytes, groups, ByteSet.full())
-  Pairing { left, right, ranked_bytes, groups, probes }
+  probes = choose_probes(groups, ByteSet.full())
+  Pairing { left, right, groups, probes }
 }
 
 pub fn Pairing.start(self) -> Pair { Pair { left: @left.start, right: @right.start } }
@@ -64,12 +62,6 @@ pub fn Pairing.differs(self, change: Change) -> Bool {
   @left.action_names[change.left_action] != @right.action_names[change.right_action]
 }
 
-pub fn Pairing.first_ranked(self, bytes: ByteSet) -> u8? {
-  claim if result is some(first) { bytes.has(first) } else { bytes.is_empty() }
-
-  @ranked_bytes.first_where(byte => bytes.has(byte))
-}
-
 // Returns the first of these bytes from each group that neither table tells apart, in rank order.
 pub fn Pairing.probes_among(self, bytes: ByteSet) -> List<u8> {
   claim every probe in result { bytes.has(probe) }
@@ -79,12 +71,11 @@ pub fn Pairing.probes_among(self, bytes: ByteSet) -> List<u8> {
     }
   }
 
-  if bytes == ByteSet.full() { @probes } else { choose_probes(@ranked_bytes, @groups, bytes) }
+  if bytes == ByteSet.full() { @probes } else { choose_probes(@groups, bytes) }
 }
 
-fn choose_probes(ranked_bytes: [u8], groups: [ByteSet], bytes: ByteSet) -> List<u8> {
-  proved require groups.size == 256
-    and every byte: u8 { ranked_bytes.has(byte) and groups[byte].has(byte) }
+fn choose_probes(groups: [ByteSet], bytes: ByteSet) -> List<u8> {
+  proved require groups.size == 256 and every byte: u8 { groups[byte].has(byte) }
   claim every probe in result { bytes.has(probe) }
   claim every byte: u8 {
     if bytes.has(byte) {
@@ -93,7 +84,7 @@ fn choose_probes(ranked_bytes: [u8], groups: [ByteSet], bytes: ByteSet) -> List<
   }
 
   var probes = List<u8>(), rest = bytes
-  for byte in ranked_bytes {
+  for byte in ranking.ranked_bytes {
     invariant every other: u8 {
       if rest.has(other) {
         bytes.has(other)

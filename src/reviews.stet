@@ -3,6 +3,7 @@ import ./accepting { AcceptFile }
 import ./events { EventSet }
 import ./following { change_after, is_unmeant }
 import ./pairs { Change, Mismatch, Pairing }
+import ./ranking
 import ./tables { Event, Table }
 import ./verdicts
 import ./walks { Walk }
@@ -45,15 +46,15 @@ pub fn review(left: Table, right: Table, accepted: AcceptFile) -> Review {
 
   both = Pairing.new(left, right)
   walk = walks.explore(both, accepted)
-  var differences = unmeant(both, accepted, walk.mismatches)
-  differences.sort_by_int(difference => input_order(both, walk, difference))
+  var differences = unmeant(accepted, walk.mismatches)
+  differences.sort_by_int(difference => input_order(walk, difference))
   unused_lines = accepted.unused_lines(walk.mismatches)
   found = Review { is_equivalent: false, differences, unused_lines, walk }
   proof found.is_right(both, accepted)
   found
 }
 
-fn unmeant(both: Pairing, accepted: AcceptFile, mismatches: [Mismatch]) -> List<Difference> {
+fn unmeant(accepted: AcceptFile, mismatches: [Mismatch]) -> List<Difference> {
   claim lists_unmeant(accepted, mismatches, result)
 
   var differences = List<Difference>()
@@ -68,7 +69,7 @@ fn unmeant(both: Pairing, accepted: AcceptFile, mismatches: [Mismatch]) -> List<
     }
 
     bytes = mismatch.events.bytes.without(meant.bytes)
-    if both.first_ranked(bytes) is some(first) {
+    if ranking.first_of(bytes) is some(first) {
       differences.push(Difference { change, events: EventSet { bytes }, shown_on: first })
     }
   }
@@ -77,9 +78,9 @@ fn unmeant(both: Pairing, accepted: AcceptFile, mismatches: [Mismatch]) -> List<
 }
 
 // Numbers a difference by its input's length, and then in dictionary order.
-fn input_order(both: Pairing, walk: Walk, difference: Difference) -> Int {
+fn input_order(walk: Walk, difference: Difference) -> Int {
   (before, byte) = walk.last_step(difference.change.pair, difference.shown_on) else return -1
-  before * 256 + (both.ranked_bytes.find(byte) else panic("every byte has a rank"))
+  before * 256 + ranking.rank_of(byte)
 }
 
 // Returns the first of the shortest inputs that show one of this review's differences.

@@ -1,5 +1,6 @@
 import ./model
 import ./notation
+import ./ranking
 
 // Each semicolon stands for a new line.
 fn difference(left_text: Str, right_text: Str) -> List<u8>? {
@@ -64,14 +65,14 @@ fn text_difference_of(left_text: Str, right_text: Str, max_length: Size) -> List
 }
 
 test "the empty input is text" {
-  expect joint.is_text([]) and text_difference_of(quiet, "{quiet};end done", 0) == []
+  expect ranking.is_text([]) and text_difference_of(quiet, "{quiet};end done", 0) == []
 }
 
 test "text is printable ASCII, tab, LF and CR" {
   byte = u8(each(0..256))
   found = text_difference_of(quiet, "{quiet};0x{byte.hex(2)} -> a x", 1)
   if model.text_bytes.has(byte) { expect found == [byte] } else { expect found is none }
-  expect joint.is_text(['a', byte, 'a']) == model.text_bytes.has(byte)
+  expect ranking.is_text(['a', byte, 'a']) == model.text_bytes.has(byte)
 }
 
 test "a byte of text is found among other bytes that act as it does" {

@@ -1,6 +1,7 @@
 // Decides whether two tables behave alike. No verdict leaves here until it's been checked.
 import ./evidence
 import ./joint { Joint }
+import ./ranking
 import ./search
 import ./tables { Table }
 
@@ -37,12 +38,12 @@ pub fn compare(left: Table, right: Table) -> Verdict {
 pub fn prefer_text(left: Table, right: Table, found: [u8]) -> List<u8> {
   proved require is_shortest_difference(left, right, found)
   claim is_shortest_difference(left, right, result)
-  claim result == found or (joint.is_text(result) and not joint.is_text(found))
+  claim result == found or (ranking.is_text(result) and not ranking.is_text(found))
 
   // It's the first of all the shortest inputs, so no other text comes before it.
-  if joint.is_text(found) { return found }
+  if ranking.is_text(found) { return found }
   text = search.text_difference(Joint.new(left, right), found.size) else return found
-  if text.size > found.size or not joint.is_text(text) or left.run(text) == right.run(text) {
+  if text.size > found.size or not ranking.is_text(text) or left.run(text) == right.run(text) {
     panic("the search's input isn't a shortest text that shows a difference")
   }
 
