@@ -12,24 +12,31 @@ import ./tables { State }
 // A tree that's joined by size is no higher than this, since states are numbered in 32 bits.
 const max_height = 32
 
-pub fn shows_agreement(both: Joint, links: [Link], limit: Int?) -> Bool {
+pub fn shows_agreement(joint: Joint, links: [Link], limit: Int?) -> Bool {
   claim if result {
     every input: [u8] {
-      if is_under(input.size, limit) { both.left.actions(input) == both.right.actions(input) }
+      if is_under(input.size, limit) {
+        joint.pairing.left.actions(input) == joint.pairing.right.actions(input)
+      }
     }
   }
 
-  if links.size != both.state_count() { return false }
+  if links.size != joint.state_count() { return false }
   if links.any(link => link.parent >= links.size) { return false }
-  if root(links, both.left.start, 0) != root(links, both.right_start(), 0) { return false }
+  if root(links, joint.pairing.left.start, 0) != root(links, joint.right_start(), 0) {
+    return false
+  }
+
   for state in 0..links.size {
-    if not check_link(both, links, limit, State(state)) { return false }
+    if not check_link(joint, links, limit, State(state)) { return false }
   }
 
   prove every input: [u8] {
-    if is_under(input.size, limit) { both.left.actions(input) == both.right.actions(input) }
+    if is_under(input.size, limit) {
+      joint.pairing.left.actions(input) == joint.pairing.right.actions(input)
+    }
   } by {
-    starts_agree(both, links, limit, input)
+    starts_agree(joint, links, limit, input)
   }
 
   true
@@ -39,18 +46,18 @@ fn is_under(length: Int, limit: Int?) -> Bool {
   if limit is some(end) { length < end } else { true }
 }
 
-fn check_link(both: Joint, links: [Link], limit: Int?, state: State) -> Bool {
-  proved require is_forest(both, links) and state < links.size
-  claim if result { is_justified(both, links, limit, state) }
+fn check_link(joint: Joint, links: [Link], limit: Int?, state: State) -> Bool {
+  proved require is_forest(joint, links) and state < links.size
+  claim if result { is_justified(joint, links, limit, state) }
 
   parent = links[state].parent
   depth = Int(links[state].depth)
   if parent == state or not is_under(depth, limit) { return true }
-  if both.end_action(state) != both.end_action(parent) { return false }
+  if joint.end_action(state) != joint.end_action(parent) { return false }
   if not is_under(depth + 1, limit) { return true }
-  for byte in both.probes {
-    a = both.step(state, byte)
-    b = both.step(parent, byte)
+  for byte in joint.pairing.probes {
+    a = joint.step(state, byte)
+    b = joint.step(parent, byte)
     if a.action != b.action { return false }
     if root(links, a.next, depth + 1) != root(links, b.next, depth + 1) { return false }
   }
@@ -85,35 +92,35 @@ spec fn ancestor(links: [Link], state: State, depth: Int, hops: Int) -> State {
   ancestor(links, link.parent, depth, hops - 1)
 }
 
-spec fn is_forest(both: Joint, links: [Link]) -> Bool {
-  links.size == both.state_count() and every link in links { link.parent < links.size }
+spec fn is_forest(joint: Joint, links: [Link]) -> Bool {
+  links.size == joint.state_count() and every link in links { link.parent < links.size }
 }
 
 spec fn are_joined(links: [Link], a: State, b: State, depth: Int) -> Bool {
   ancestor(links, a, depth, max_height) == ancestor(links, b, depth, max_height)
 }
 
-spec fn steps_match(both: Joint, links: [Link], state: State, byte: u8) -> Bool {
-  require is_forest(both, links), state < links.size
+spec fn steps_match(joint: Joint, links: [Link], state: State, byte: u8) -> Bool {
+  require is_forest(joint, links), state < links.size
 
-  a = both.step(state, byte)
-  b = both.step(links[state].parent, byte)
+  a = joint.step(state, byte)
+  b = joint.step(links[state].parent, byte)
   a.action == b.action and are_joined(links, a.next, b.next, links[state].depth + 1)
 }
 
-spec fn is_justified(both: Joint, links: [Link], limit: Int?, state: State) -> Bool {
-  require is_forest(both, links), state < links.size
+spec fn is_justified(joint: Joint, links: [Link], limit: Int?, state: State) -> Bool {
+  require is_forest(joint, links), state < links.size
 
   link = links[state]
   if link.parent == state or not is_under(link.depth, limit) { return true }
-  if both.end_action(state) != both.end_action(link.parent) { return false }
+  if joint.end_action(state) != joint.end_action(link.parent) { return false }
   not is_under(link.depth + 1, limit)
-    or every byte in both.probes { steps_match(both, links, state, byte) }
+    or every byte in joint.pairing.probes { steps_match(joint, links, state, byte) }
 }
 
-spec fn all_are_justified(both: Joint, links: [Link], limit: Int?) -> Bool {
-  is_forest(both, links)
-    and every state in 0..links.size { is_justified(both, links, limit, State(state)) }
+spec fn all_are_justified(joint: Joint, links: [Link], limit: Int?) -> Bool {
+  is_forest(joint, links)
+    and every state in 0..links.size { is_justified(joint, links, limit, State(state)) }
 }
 
 // Whether this many bytes, after an input of `depth` bytes, are under the limit.
@@ -121,29 +128,29 @@ spec fn fits(length: Int, depth: Int, limit: Int?) -> Bool {
   if limit is some(end) { depth + length < end } else { true }
 }
 
-proof fn link_holds(both: Joint, links: [Link], limit: Int?, input: [u8], state: State) {
-  require all_are_justified(both, links, limit), state < links.size
+proof fn link_holds(joint: Joint, links: [Link], limit: Int?, input: [u8], state: State) {
+  require all_are_justified(joint, links, limit), state < links.size
   require fits(input.size, links[state].depth, limit)
-  claim both.actions_from(state, input) == both.actions_from(links[state].parent, input)
+  claim joint.actions_from(state, input) == joint.actions_from(links[state].parent, input)
   decreases input.size * (max_height + 1)
 
   link = links[state]
-  both.one_step(state, input)
-  both.one_step(link.parent, input)
+  joint.one_step(state, input)
+  joint.one_step(link.parent, input)
   if link.parent != state and not input.is_empty() {
-    probe = both.probe_for(input[0])
+    probe = joint.pairing.probe_for(input[0])
 
     // The probe takes both states into one tree, where they agree on the rest of the input.
-    prove steps_match(both, links, state, probe)
-    a = both.step(state, probe).next
-    b = both.step(link.parent, probe).next
-    ancestor_agrees(both, links, limit, input[1..], a, link.depth + 1, max_height)
-    ancestor_agrees(both, links, limit, input[1..], b, link.depth + 1, max_height)
+    prove steps_match(joint, links, state, probe)
+    a = joint.step(state, probe).next
+    b = joint.step(link.parent, probe).next
+    ancestor_agrees(joint, links, limit, input[1..], a, link.depth + 1, max_height)
+    ancestor_agrees(joint, links, limit, input[1..], b, link.depth + 1, max_height)
   }
 }
 
 proof fn ancestor_agrees(
-  both: Joint,
+  joint: Joint,
   links: [Link],
   limit: Int?,
   input: [u8],
@@ -151,27 +158,29 @@ proof fn ancestor_agrees(
   depth: Int,
   hops: Int,
 ) {
-  require all_are_justified(both, links, limit), state < links.size
+  require all_are_justified(joint, links, limit), state < links.size
   require fits(input.size, depth, limit), 0 <= hops <= max_height
   claim ancestor(links, state, depth, hops) < links.size
-  claim both.actions_from(state, input)
-    == both.actions_from(ancestor(links, state, depth, hops), input)
+  claim joint.actions_from(state, input)
+    == joint.actions_from(ancestor(links, state, depth, hops), input)
   decreases input.size * (max_height + 1) + hops
 
   link = links[state]
   if hops > 0 and link.parent != state and link.depth <= depth {
-    link_holds(both, links, limit, input, state)
-    ancestor_agrees(both, links, limit, input, link.parent, depth, hops - 1)
+    link_holds(joint, links, limit, input, state)
+    ancestor_agrees(joint, links, limit, input, link.parent, depth, hops - 1)
   }
 }
 
-proof fn starts_agree(both: Joint, links: [Link], limit: Int?, input: [u8]) {
-  require all_are_justified(both, links, limit)
-  require are_joined(links, both.left.start, both.right_start(), 0)
-  claim if fits(input.size, 0, limit) { both.left.actions(input) == both.right.actions(input) }
+proof fn starts_agree(joint: Joint, links: [Link], limit: Int?, input: [u8]) {
+  require all_are_justified(joint, links, limit)
+  require are_joined(links, joint.pairing.left.start, joint.right_start(), 0)
+  claim if fits(input.size, 0, limit) {
+    joint.pairing.left.actions(input) == joint.pairing.right.actions(input)
+  }
 
   if fits(input.size, 0, limit) {
-    ancestor_agrees(both, links, limit, input, both.left.start, 0, max_height)
-    ancestor_agrees(both, links, limit, input, both.right_start(), 0, max_height)
+    ancestor_agrees(joint, links, limit, input, joint.pairing.left.start, 0, max_height)
+    ancestor_agrees(joint, links, limit, input, joint.right_start(), 0, max_height)
   }
 }

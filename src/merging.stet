@@ -7,24 +7,23 @@
 // them where the larger has just one.
 import ./byte_sets { ByteSet }
 import ./joint { Joint }
+import ./probing
 import ./tables { Action, State, Table, no_action }
 
 pub type BlockId = u32
 
 // Returns each state's block. Two states share one exactly if no input tells them apart.
 pub fn find_blocks(source: Table) -> List<BlockId> {
-  var probes = List.filled(source.class_count, u8(0))
-  for byte, class in source.class_of { probes[class] = u8(byte) }
   partition = Partition.new(ActionBlocks.new(source).of_states)
-  refine(partition, [Arrivals.new(source, 0)], probes)
+  refine(partition, [Arrivals.new(source, 0)], probing.of_table(source))
 }
 
 // The same, for the states of two tables together.
-pub fn find_joint_blocks(both: Joint) -> List<BlockId> {
-  partition = Partition.new(joint_action_blocks(both))
-  left = Arrivals.new(both.left, 0)
-  right = Arrivals.new(both.right, both.left.state_count())
-  refine(partition, [left, right], both.probes)
+pub fn find_joint_blocks(joint: Joint) -> List<BlockId> {
+  partition = Partition.new(joint_action_blocks(joint))
+  left = Arrivals.new(joint.pairing.left, 0)
+  right = Arrivals.new(joint.pairing.right, joint.pairing.left.state_count())
+  refine(partition, [left, right], joint.pairing.probes)
 }
 
 // `probes` has a byte from each group that none of the tables tells apart.
@@ -81,12 +80,12 @@ fn ActionBlocks.new(source: Table) -> ActionBlocks {
 }
 
 // Returns each state's block by the actions that it gives at once, numbered from 0 with no gaps.
-fn joint_action_blocks(both: Joint) -> List<BlockId> {
-  left = ActionBlocks.new(both.left)
+fn joint_action_blocks(joint: Joint) -> List<BlockId> {
+  left = ActionBlocks.new(joint.pairing.left)
   var blocks = copy left.of_states, count = left.known.size, renumbered = List<BlockId>()
-  for own_block in ActionBlocks.new(both.right).of_states {
+  for own_block in ActionBlocks.new(joint.pairing.right).of_states {
     if own_block == renumbered.size {
-      actions = actions_by_left_class(both, State(blocks.size))
+      actions = actions_by_left_class(joint, State(blocks.size))
       block = if actions is some(key) { left.known.position(key) else count } else { count }
       if block == count { count += 1 }
       renumbered.push(BlockId(block))
@@ -100,12 +99,12 @@ fn joint_action_blocks(both: Joint) -> List<BlockId> {
 
 // Returns the key that a state would have in the left table, or none if it tells apart two bytes
 // that are in one class there.
-fn actions_by_left_class(both: Joint, state: State) -> List<Action>? {
-  var actions = List.filled(1 + both.left.class_count, no_action), seen = ByteSet.empty()
-  actions[0] = both.end_action(state)
-  for byte in both.probes {
-    class = both.left.class_of[byte]
-    action = both.step(state, byte).action
+fn actions_by_left_class(joint: Joint, state: State) -> List<Action>? {
+  var actions = List.filled(1 + joint.pairing.left.class_count, no_action), seen = ByteSet.empty()
+  actions[0] = joint.end_action(state)
+  for byte in joint.pairing.probes {
+    class = joint.pairing.left.class_of[byte]
+    action = joint.step(state, byte).action
     if seen.has(class) and actions[1 + Int(class)] != action { return none }
     seen.add(class)
     actions[1 + Int(class)] = action

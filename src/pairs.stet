@@ -1,8 +1,10 @@
 // Two tables run side by side, and the ways in which a pair of their states can differ.
+//
+// Use a Pairing to feed both tables the same input. Each keeps its own numbers for its states and
+// actions. To put the states of both into one list, build a Joint on it (joint.stet).
 import ./byte_sets { ByteSet }
 import ./events { EventSet }
-import ./joint
-import ./ranking
+import ./probing
 import ./tables { Action, Event, State, Table }
 
 pub data Pair { left: State, right: State }
@@ -20,11 +22,11 @@ pub type Pairing {
   // For each byte, the ones that neither table tells from it.
   groups: List<ByteSet>,
 
-  // The probes among all of the bytes, which are what most pairs need.
-  probes: List<u8>,
+  // The probes among all of the bytes, with the most readable first.
+  pub readonly probes: List<u8>,
 }
   claim @groups.size == 256
-    and every a: u8, b: u8 { @groups[a].has(b) == joint.are_alike(@left, @right, a, b) }
+    and every a: u8, b: u8 { @groups[a].has(b) == probing.are_alike(@left, @right, a, b) }
   claim every byte: u8 {
     any probe in @probes { @groups[probe].has(byte) }
   }
@@ -34,13 +36,8 @@ pub fn Pairing.has(self, pair: Pair) -> Bool {
 }
 
 pub fn Pairing.new(left: Table, right: Table) -> Pairing {
-  in_left = byte_sets.by_class(left)
-  in_right = byte_sets.by_class(right)
-  groups = List.filled_by(256, byte => {
-    in_left[left.class_of[byte]].intersection(in_right[right.class_of[byte]])
-  })
-
-  probes = choose_probes(groups, ByteSet.full())
+  groups = probing.groups_of(left, right)
+  probes = probing.choose(groups, ByteSet.full())
   Pairing { left, right, groups, probes }
 }
 
@@ -67,38 +64,17 @@ pub fn Pairing.probes_among(self, bytes: ByteSet) -> List<u8> {
   claim every probe in result { bytes.has(probe) }
   claim every byte: u8 {
     if bytes.has(byte) {
-      any probe in result { joint.are_alike(@left, @right, probe, byte) }
+      any probe in result { probing.are_alike(@left, @right, probe, byte) }
     }
   }
 
-  if bytes == ByteSet.full() { @probes } else { choose_probes(@groups, bytes) }
+  if bytes == ByteSet.full() { @probes } else { probing.choose(@groups, bytes) }
 }
 
-fn choose_probes(groups: [ByteSet], bytes: ByteSet) -> List<u8> {
-  proved require groups.size == 256 and every byte: u8 { groups[byte].has(byte) }
-  claim every probe in result { bytes.has(probe) }
-  claim every byte: u8 {
-    if bytes.has(byte) {
-      any probe in result { groups[probe].has(byte) }
-    }
-  }
+pub spec fn Pairing.probe_for(self, byte: u8) -> u8 {
+  claim @probes.has(result) and probing.are_alike(@left, @right, result, byte)
 
-  var probes = List<u8>(), rest = bytes
-  for byte in ranking.ranked_bytes {
-    invariant every other: u8 {
-      if rest.has(other) {
-        bytes.has(other)
-      } else if bytes.has(other) {
-        any probe in probes { groups[probe].has(other) }
-      }
-    }
-
-    if not rest.has(byte) { continue }
-    probes.push(byte)
-    rest = rest.without(groups[byte])
-  }
-
-  probes
+  @probes.first_where(probe => probing.are_alike(@left, @right, probe, byte)) else byte
 }
 
 // Returns the unequal actions that the two states give, each with the events that it's given for.

@@ -26,8 +26,8 @@ test "a pair's mismatches hold just the events where the model's actions differ"
 test "a probe is the first of its group that's among the bytes" {
   left = notation.parse("start a\nstate a\n'0'..'9' -> a\nelse -> a")
   right = notation.parse("start a\nstate a\n'5'..'9' 0xff -> a\nelse -> a")
-  both = Pairing.new(left, right)
-  expect both.probes_among(ByteSet.of_range(0, 255)) == ['a', '0', '5', 0xff]
-  expect both.probes_among(ByteSet.of_range('3', 'B')) == "A35".bytes
-  expect both.probes_among(ByteSet.empty()) == []
+  pairing = Pairing.new(left, right)
+  expect pairing.probes_among(ByteSet.of_range(0, 255)) == ['a', '0', '5', 0xff]
+  expect pairing.probes_among(ByteSet.of_range('3', 'B')) == "A35".bytes
+  expect pairing.probes_among(ByteSet.empty()) == []
 }

@@ -44,13 +44,13 @@ pub fn review(left: Table, right: Table, accepted: AcceptFile) -> Review {
     }
   }
 
-  both = Pairing.new(left, right)
-  walk = walks.explore(both, accepted)
+  pairing = Pairing.new(left, right)
+  walk = walks.explore(pairing, accepted)
   var differences = unmeant(accepted, walk.mismatches)
   differences.sort_by_int(difference => input_order(walk, difference))
   unused_lines = accepted.unused_lines(walk.mismatches)
   found = Review { is_equivalent: false, differences, unused_lines, walk }
-  proof found.is_right(both, accepted)
+  proof found.is_right(pairing, accepted)
   found
 }
 
@@ -166,11 +166,12 @@ spec fn is_from(accepted: AcceptFile, mismatches: [Mismatch], difference: Differ
   }
 }
 
-proof fn Review.is_right(self, both: Pairing, accepted: AcceptFile) {
-  require @walk.is_finished(both, accepted), lists_unmeant(accepted, @walk.mismatches, @differences)
+proof fn Review.is_right(self, pairing: Pairing, accepted: AcceptFile) {
+  require @walk.is_finished(pairing, accepted),
+    lists_unmeant(accepted, @walk.mismatches, @differences)
 
-  spec left = both.left
-  spec right = both.right
+  spec left = pairing.left
+  spec right = pairing.right
   claim @is_complete(left, right, accepted)
   claim every difference in @differences { @really_shows(left, right, accepted, difference) }
   claim if @differences.is_empty() { following.differ_only_as_meant(left, right, accepted) }
@@ -180,7 +181,7 @@ proof fn Review.is_right(self, both: Pairing, accepted: AcceptFile) {
       @lists(change_after(left, right, input, event), event, input.size)
     }
   } by {
-    @walk.misses_nothing(both, accepted, input, event)
+    @walk.misses_nothing(pairing, accepted, input, event)
   }
 
   prove every difference in @differences {
@@ -191,7 +192,7 @@ proof fn Review.is_right(self, both: Pairing, accepted: AcceptFile) {
       }
     }
   } by {
-    @walk.invents_nothing(both, accepted, difference.change, event)
+    @walk.invents_nothing(pairing, accepted, difference.change, event)
   }
 
   if @differences.is_empty() { following.nothing_unmeant(left, right, accepted) }

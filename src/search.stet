@@ -6,6 +6,7 @@
 // apart also tells apart an earlier pair, which is no further from the start. So tables of m and n
 // states take fewer than m + n pairs, where a plain search may take m × n.
 import ./joint { Joint }
+import ./ranking
 import ./tables { State }
 
 // A state's link toward the root of its tree. A root is its own parent. `depth` is the length of
@@ -45,42 +46,49 @@ fn Forest.join(edit self, pair: Pair) -> Bool {
   true
 }
 
-pub fn explore(both: Joint) -> Finding {
-  var forest = Forest.new(both.state_count())
-  difference = first_difference(both, both.probes, none, edit forest)
+pub fn explore(joint: Joint) -> Finding {
+  var forest = Forest.new(joint.state_count())
+  difference = first_difference(joint, joint.pairing.probes, none, edit forest)
   Finding { difference, links: take forest.links }
 }
 
 // Returns the first of the shortest texts that show a difference, if they're no longer than this.
-pub fn text_difference(both: Joint, max_length: Size) -> List<u8>? {
-  var forest = Forest.new(both.state_count())
-  first_difference(both, both.text_probes(), max_length, edit forest)
+pub fn text_difference(joint: Joint, max_length: Size) -> List<u8>? {
+  var forest = Forest.new(joint.state_count())
+  first_difference(joint, joint.pairing.probes_among(ranking.text_bytes()), max_length, edit forest)
 }
 
 // Tries only the inputs that are made of these probes.
 fn first_difference(
-  both: Joint,
+  joint: Joint,
   probes: [u8],
   max_length: Size?,
   edit forest: Forest,
 ) -> List<u8>? {
-  start = Pair { left: both.left.start, right: both.right_start(), depth: 0, from: 0, byte: 0 }
+  start = Pair {
+    left: joint.pairing.left.start,
+    right: joint.right_start(),
+    depth: 0,
+    from: 0,
+    byte: 0,
+  }
+
   _ = forest.join(start)
-  if differ_at_end(both, start) { return [] }
+  if differ_at_end(joint, start) { return [] }
 
   var pairs: List<Pair> = [start], at: u32 = 0
   while pairs.get(at) is some(pair) {
     if max_length is some(length) and pair.depth >= length { break }
     for byte in probes {
-      left = both.step(pair.left, byte)
-      right = both.step(pair.right, byte)
+      left = joint.step(pair.left, byte)
+      right = joint.step(pair.right, byte)
       next = Pair { left: left.next, right: right.next, depth: pair.depth + 1, from: at, byte }
       if left.action != right.action { return input_to(next, pairs) }
       if not forest.join(next) { continue }
 
       // This can't wait for the pair's turn, when a difference that's a byte longer could come
       // first.
-      if differ_at_end(both, next) { return input_to(next, pairs) }
+      if differ_at_end(joint, next) { return input_to(next, pairs) }
       pairs.push(next)
     }
 
@@ -90,8 +98,8 @@ fn first_difference(
   none
 }
 
-fn differ_at_end(both: Joint, pair: Pair) -> Bool {
-  both.end_action(pair.left) != both.end_action(pair.right)
+fn differ_at_end(joint: Joint, pair: Pair) -> Bool {
+  joint.end_action(pair.left) != joint.end_action(pair.right)
 }
 
 // Returns the input that led from the start to this pair.

@@ -1,12 +1,12 @@
 import ./model
 import ./notation
-import ./ranking
+import ./pairs { Pairing }
 
 // Each semicolon stands for a new line.
 fn difference(left_text: Str, right_text: Str) -> List<u8>? {
   left = notation.parse(left_text.replace(";", "\n"))
   right = notation.parse(right_text.replace(";", "\n"))
-  explore(Joint.new(left, right)).difference
+  explore(Joint.new(Pairing.new(left, right))).difference
 }
 
 const quiet = "start a;state a;else -> a"
@@ -61,7 +61,7 @@ test "the search agrees with one that visits every pair" {
 fn text_difference_of(left_text: Str, right_text: Str, max_length: Size) -> List<u8>? {
   left = notation.parse(left_text.replace(";", "\n"))
   right = notation.parse(right_text.replace(";", "\n"))
-  text_difference(Joint.new(left, right), max_length)
+  text_difference(Joint.new(Pairing.new(left, right)), max_length)
 }
 
 test "the empty input is text" {

@@ -11,16 +11,16 @@ pub type Twins { leaders: List<State>, left_count: Size }
 pub fn Twins.find(pairing: Pairing) -> Twins {
   claim result.hide_nothing(pairing)
 
-  both = Joint.new(pairing.left, pairing.right)
-  blocks = merging.find_joint_blocks(both)
+  joint = Joint.new(pairing)
+  blocks = merging.find_joint_blocks(joint)
   var leader_of_block = List.filled(blocks.size, State(0))
   for state, block in blocks { leader_of_block[block] = State(state) }
 
   leaders = blocks.map(block => leader_of_block[block])
-  if not all_act_as_leaders(both, leaders) { panic("merged states behave differently") }
-  found = Twins { leaders, left_count: both.left.state_count() }
+  if not all_act_as_leaders(joint, leaders) { panic("merged states behave differently") }
+  found = Twins { leaders, left_count: pairing.left.state_count() }
   prove every pair: Pair, event: Event { found.stay_twins(pairing, pair, event) } by {
-    found.one_event(pairing, both, pair, event)
+    found.one_event(pairing, joint, pair, event)
   }
 
   found
@@ -31,20 +31,20 @@ pub fn Twins.has(self, pair: Pair) -> Bool {
 }
 
 // Merging has no proof, so this checks what it found.
-fn all_act_as_leaders(both: Joint, leaders: [State]) -> Bool {
-  leaders.size == both.state_count()
-    and every state in 0..leaders.size { acts_as_leader(both, leaders, State(state)) }
+fn all_act_as_leaders(joint: Joint, leaders: [State]) -> Bool {
+  leaders.size == joint.state_count()
+    and every state in 0..leaders.size { acts_as_leader(joint, leaders, State(state)) }
 }
 
-fn acts_as_leader(both: Joint, leaders: [State], state: State) -> Bool {
-  proved require state < leaders.size and leaders.size == both.state_count()
+fn acts_as_leader(joint: Joint, leaders: [State], state: State) -> Bool {
+  proved require state < leaders.size and leaders.size == joint.state_count()
 
   leader = leaders[state]
   leader < leaders.size
-    and both.end_action(state) == both.end_action(leader)
-    and both.probes.all(byte => {
-      a = both.step(state, byte)
-      b = both.step(leader, byte)
+    and joint.end_action(state) == joint.end_action(leader)
+    and joint.pairing.probes.all(byte => {
+      a = joint.step(state, byte)
+      b = joint.step(leader, byte)
       a.action == b.action and leaders[a.next] == leaders[b.next]
     })
 }
@@ -60,18 +60,18 @@ pub spec fn Twins.stay_twins(self, pairing: Pairing, pair: Pair, event: Event) -
   if event is some(byte) { @has(pairing.next(pair, byte)) } else { true }
 }
 
-proof fn Twins.one_event(self, pairing: Pairing, both: Joint, pair: Pair, event: Event) {
-  require both.left == pairing.left, both.right == pairing.right
-  require all_act_as_leaders(both, @leaders), @left_count == both.left.state_count()
+proof fn Twins.one_event(self, pairing: Pairing, joint: Joint, pair: Pair, event: Event) {
+  require joint.pairing.left == pairing.left, joint.pairing.right == pairing.right
+  require all_act_as_leaders(joint, @leaders), @left_count == joint.pairing.left.state_count()
   claim @stay_twins(pairing, pair, event)
 
   if pairing.has(pair) and @has(pair) {
     right = State(@left_count + pair.right)
-    prove acts_as_leader(both, @leaders, pair.left) and acts_as_leader(both, @leaders, right)
+    prove acts_as_leader(joint, @leaders, pair.left) and acts_as_leader(joint, @leaders, right)
     if event is some(byte) {
-      probe = both.probe_for(byte)
-      a = both.step(pair.left, probe)
-      b = both.step(right, probe)
+      probe = joint.pairing.probe_for(byte)
+      a = joint.step(pair.left, probe)
+      b = joint.step(right, probe)
       prove a.action == b.action and @leaders[a.next] == @leaders[b.next]
     }
   }

@@ -1,6 +1,7 @@
 // Decides whether two tables behave alike. No verdict leaves here until it's been checked.
 import ./evidence
 import ./joint { Joint }
+import ./pairs { Pairing }
 import ./ranking
 import ./search
 import ./tables { Table }
@@ -22,10 +23,10 @@ pub fn compare(left: Table, right: Table) -> Verdict {
   claim if result is :equivalent { behave_alike(left, right) }
   claim if result is :different(input) { is_shortest_difference(left, right, input) }
 
-  both = Joint.new(left, right)
-  finding = search.explore(both)
+  joint = Joint.new(Pairing.new(left, right))
+  finding = search.explore(joint)
   limit = finding.difference.map(input => Int(input.size))
-  if not evidence.shows_agreement(both, finding.links, limit) {
+  if not evidence.shows_agreement(joint, finding.links, limit) {
     panic("the search's links don't show that the tables agree as far as it says")
   }
 
@@ -42,7 +43,7 @@ pub fn prefer_text(left: Table, right: Table, found: [u8]) -> List<u8> {
 
   // It's the first of all the shortest inputs, so no other text comes before it.
   if ranking.is_text(found) { return found }
-  text = search.text_difference(Joint.new(left, right), found.size) else return found
+  text = search.text_difference(Joint.new(Pairing.new(left, right)), found.size) else return found
   if text.size > found.size or not ranking.is_text(text) or left.run(text) == right.run(text) {
     panic("the search's input isn't a shortest text that shows a difference")
   }
