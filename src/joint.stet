@@ -36,9 +36,11 @@ fn match_actions(left: Table, right: Table) -> List<Action> {
 
 pub fn Joint.state_count(self) -> Int { @pairing.left.state_count() + @pairing.right.state_count() }
 
-pub fn Joint.right_start(self) -> State {
-  State(@pairing.left.state_count() + @pairing.right.start)
-}
+// These two turn the right table's own numbers into joint ones.
+pub fn Joint.right_state(self, state: State) -> State { State(@pairing.left.state_count() + state) }
+pub fn Joint.right_action(self, action: Action) -> Action { @right_actions[action] }
+
+pub fn Joint.right_start(self) -> State { @right_state(@pairing.right.start) }
 
 pub fn Joint.step(self, state: State, byte: u8) -> Step {
   require state < @state_count()
@@ -47,7 +49,7 @@ pub fn Joint.step(self, state: State, byte: u8) -> Step {
   shift = @pairing.left.state_count()
   if state < shift { return @pairing.left.step(state, byte) }
   step = @pairing.right.step(State(state - shift), byte)
-  Step { next: State(shift + step.next), action: @right_actions[step.action] }
+  Step { next: @right_state(step.next), action: @right_action(step.action) }
 }
 
 pub fn Joint.end_action(self, state: State) -> Action {
@@ -58,7 +60,7 @@ pub fn Joint.end_action(self, state: State) -> Action {
   if state < shift {
     @pairing.left.end_actions[state]
   } else {
-    @right_actions[@pairing.right.end_actions[state - shift]]
+    @right_action(@pairing.right.end_actions[state - shift])
   }
 }
 

@@ -9,6 +9,10 @@ import ./tables { Action, Event, State, Table }
 
 pub data Pair { left: State, right: State }
 
+// How a breadth-first search first reached a pair. The input has `depth` bytes, and ends with
+// `byte`, from the pair at position `from`, which comes earlier unless this is the start.
+pub data Visit { depth: u32, from: u32, byte: u8 }
+
 // A state of each table, and an action that each gives there.
 pub data Change { pair: Pair, left_action: Action, right_action: Action }
 

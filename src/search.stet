@@ -6,6 +6,7 @@
 // apart also tells apart an earlier pair, which is no further from the start. So tables of m and n
 // states take fewer than m + n pairs, where a plain search may take m × n.
 import ./joint { Joint }
+import ./pairs { Pair, Visit }
 import ./ranking
 import ./tables { State }
 
@@ -15,11 +16,10 @@ pub data Link { parent: State, depth: u32 }
 
 pub data Finding {
   difference: List<u8>?,
-  links: List<Link>,  // One for each state.
+  links: List<Link>,  // One for each of the Joint's states.
 }
 
-// A pair of states, which the search reached by `byte` from the pair at position `from`.
-type Pair { left: State, right: State, depth: u32, from: u32, byte: u8 }
+type Reached { pair: Pair, visit: Visit }
 
 // Paths are never compressed, since that would lose the depths. Joining by size keeps them short.
 type Forest { links: List<Link>, tree_sizes: List<u32> }
@@ -36,12 +36,12 @@ fn Forest.root(self, state: State) -> State {
 }
 
 // Returns false if the states were already in one tree.
-fn Forest.join(edit self, pair: Pair) -> Bool {
-  a = @root(pair.left)
-  b = @root(pair.right)
+fn Forest.join(edit self, left: State, right: State, depth: u32) -> Bool {
+  a = @root(left)
+  b = @root(right)
   if a == b { return false }
   (child, parent) = if @tree_sizes[a] < @tree_sizes[b] { (a, b) } else { (b, a) }
-  @links[child] = Link { parent, depth: pair.depth }
+  @links[child] = Link { parent, depth }
   @tree_sizes[parent] += @tree_sizes[child]
   true
 }
@@ -65,31 +65,26 @@ fn first_difference(
   max_length: Size?,
   edit forest: Forest,
 ) -> List<u8>? {
-  start = Pair {
-    left: joint.pairing.left.start,
-    right: joint.right_start(),
-    depth: 0,
-    from: 0,
-    byte: 0,
-  }
-
-  _ = forest.join(start)
+  start = joint.pairing.start()
+  _ = forest.join(start.left, joint.right_state(start.right), 0)
   if differ_at_end(joint, start) { return [] }
 
-  var pairs: List<Pair> = [start], at: u32 = 0
-  while pairs.get(at) is some(pair) {
-    if max_length is some(length) and pair.depth >= length { break }
+  var queue: List<Reached> = [Reached { pair: start, visit: Visit { depth: 0, from: 0, byte: 0 } }]
+  var at: u32 = 0
+  while queue.get(at) is some(current) {
+    if max_length is some(length) and current.visit.depth >= length { break }
     for byte in probes {
-      left = joint.step(pair.left, byte)
-      right = joint.step(pair.right, byte)
-      next = Pair { left: left.next, right: right.next, depth: pair.depth + 1, from: at, byte }
-      if left.action != right.action { return input_to(next, pairs) }
-      if not forest.join(next) { continue }
+      left = joint.pairing.left.step(current.pair.left, byte)
+      right = joint.pairing.right.step(current.pair.right, byte)
+      visit = Visit { depth: current.visit.depth + 1, from: at, byte }
+      if left.action != joint.right_action(right.action) { return input_to(visit, queue) }
+      if not forest.join(left.next, joint.right_state(right.next), visit.depth) { continue }
 
       // This can't wait for the pair's turn, when a difference that's a byte longer could come
       // first.
-      if differ_at_end(joint, next) { return input_to(next, pairs) }
-      pairs.push(next)
+      pair = Pair { left: left.next, right: right.next }
+      if differ_at_end(joint, pair) { return input_to(visit, queue) }
+      queue.push(Reached { pair, visit })
     }
 
     at += 1
@@ -99,15 +94,15 @@ fn first_difference(
 }
 
 fn differ_at_end(joint: Joint, pair: Pair) -> Bool {
-  joint.end_action(pair.left) != joint.end_action(pair.right)
+  joint.end_action(pair.left) != joint.end_action(joint.right_state(pair.right))
 }
 
-// Returns the input that led from the start to this pair.
-fn input_to(last: Pair, pairs: [Pair]) -> List<u8> {
-  var input = List<u8>(), pair = last
-  while pair.depth > 0 {
-    input.push(pair.byte)
-    pair = pairs[pair.from]
+// Returns the input that led from the start to this visit.
+fn input_to(last: Visit, queue: [Reached]) -> List<u8> {
+  var input = List<u8>(), visit = last
+  while visit.depth > 0 {
+    input.push(visit.byte)
+    visit = queue[visit.from].visit
   }
 
   input.reverse()

@@ -7,13 +7,9 @@
 import ./accepting { AcceptFile }
 import ./byte_sets { ByteSet }
 import ./following { change_after, differs_after, is_followed, pair_after }
-import ./pairs { Change, Mismatch, Pair, Pairing }
+import ./pairs { Change, Mismatch, Pair, Pairing, Visit }
 import ./tables { Event }
 import ./twins { Twins }
-
-// A pair's first input has `depth` bytes. It ends with `byte`, from the pair at position `from`,
-// which comes earlier unless this is the start.
-type Visit { depth: u32, from: u32, byte: u8 }
 
 // The visits are in the order of their inputs: by length, and then in dictionary order.
 pub type Walk {
