@@ -123,18 +123,25 @@ fn main() -> u8 {
 
 fn read_command() -> Command {
   options = cli.read<Options>("scantab", reject_repeats: true, prints_help: false)
+  refuse_repeated_all()
+  options.command
+}
 
-  // That lets a flag be repeated. A List would count it, but the help would call it repeatable.
+// `reject_repeats` covers only the options that take a value, so this counts --all in the raw
+// arguments. A List<Bool> field would count it too, but the help would then call it repeatable.
+fn refuse_repeated_all() {
   args = Env.args()
   options_end = args.find_where(arg => arg == "--") else args.size
   if args[..options_end].count(arg => arg == "--all") > 1 {
     fail cli.invalid("scantab", "--all was given twice")
   }
-
-  options.command
 }
 
-// Returns the exit code.
+// Returns the exit code. Every command stops at the first of these that it finds:
+// 1. a bad command line;
+// 2. two inputs that are the same pipe, before any is read;
+// 3. a table that can't be read, and then an accept file that can't;
+// 4. an --out that `guard_out` refuses.
 fn run() -> u8 {
   command = read_command() catch e {
     if e.reason != :help { return cli.report(e) }
@@ -181,8 +188,7 @@ fn run_compare(left_file: cli.File, right_file: cli.File, options: Compare) -> u
   refuse_same_pipe(left_file.path(), right_file.path())
   left = load(left_file)
   right = load(right_file)
-  if options.out is some(out) { refuse_to_overwrite(out, [left_file, right_file]) }
-  stream = message_stream(options.out, :output)
+  stream = guard_out(options.out, [left_file, right_file], accept_file: none, usual: :output)
   match verdicts.compare(left, right) {
     :equivalent => {
       print(stream, reports.equivalent)
@@ -242,12 +248,7 @@ fn run_review(left_file: cli.File, right_file: cli.File, options: Compare) -> u8
     none => AcceptFile.empty()
   }
 
-  if options.out is some(out) {
-    refuse_to_overwrite(out, [left_file, right_file])
-    if options.accept is some(file) { refuse_to_overwrite(out, [file], "the accept file") }
-  }
-
-  stream = message_stream(options.out, :output)
+  stream = guard_out(options.out, [left_file, right_file], options.accept, usual: :output)
   review = reviews.review(left.table, right.table, accepted)
   if options.out is some(out) and review.differences.first() is some(first) {
     save(out, review.input_for(first))
@@ -305,12 +306,11 @@ fn run_pack(file: cli.File, options: Pack) -> u8 {
   claim if succeeds { save(options.out, _) returned _ }
 
   source = load(file)
-  refuse_to_overwrite(options.out, [file])
-  stream = message_stream(options.out, :error)
+  stream = guard_out(options.out, [file], accept_file: none, usual: :error)
   shrunk = shrinking.shrink(source)
   bytes = outputs.packed_bytes(source, shrunk)
   save(options.out, bytes)
-  print(stream, "{reports.packing(shrunk, bytes.size)}\n")
+  print(stream, reports.packing(shrunk, bytes.size))
   0
 }
 
@@ -395,14 +395,24 @@ fn print(stream: Stream, text: Str) {
   }
 }
 
-// Returns the stream for a command's messages, which is the usual one unless --out leads there.
-fn message_stream(out: cli.File?, usual: Stream) -> Stream {
+// Makes every refusal of --out, before anything is worked out or saved. Returns the stream for the
+// command's messages, which is the usual one unless --out leads there.
+fn guard_out(out: cli.File?, tables: [cli.File], accept_file: cli.File?, usual: Stream) -> Stream {
   file = out else return usual
+  for input in tables { refuse_to_overwrite(file, input, "a table") }
+  if accept_file is some(input) { refuse_to_overwrite(file, input, "the accept file") }
+
   if not leads_to(file, usual) { return usual }
   other: Stream = if usual == :output { :error } else { :output }
   if not leads_to(file, other) { return other }
   fail Trouble {
     message: "{file.text()}: --out can't be where both standard output and standard error go",
+  }
+}
+
+fn refuse_to_overwrite(out: cli.File, input: cli.File, what: Str) {
+  if io.is_same_file(out.path(), input.path()) {
+    fail Trouble { message: "{out.text()}: --out would overwrite {what} that's being read" }
   }
 }
 
@@ -422,11 +432,5 @@ fn save(file: cli.File, bytes: [u8]) { io.save_or_print(file.path(), add => add(
 fn refuse_same_pipe(first: Path, second: Path) {
   if io.stat(first)?.kind == :pipe and io.is_same_file(first, second) {
     fail Trouble { message: "two inputs can't come from the same pipe" }
-  }
-}
-
-fn refuse_to_overwrite(out: cli.File, inputs: [cli.File], what: Str = "a table") {
-  if inputs.any(input => io.is_same_file(out.path(), input.path())) {
-    fail Trouble { message: "{out.text()}: --out would overwrite {what} that's being read" }
   }
 }

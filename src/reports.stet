@@ -1,4 +1,4 @@
-// The words that a reviewer reads.
+// The words that a reviewer reads. Each public text is made of whole lines, ready to print.
 import printf
 import ./notation { Lines }
 import ./reviews { Difference, Review }
@@ -151,5 +151,5 @@ pub fn packing(shrunk: Shrunk, packed_size: Size) -> Text {
   merged = before - unreachable - after
   savings = "{merged.with_commas()} merged, {unreachable.with_commas()} unreachable"
   classes = shrunk.smallest.class_count.with_noun("byte class", "byte classes")
-  "packed {states} ({savings}) and {classes}, in {packed_size.with_commas()} bytes"
+  "packed {states} ({savings}) and {classes}, in {packed_size.with_commas()} bytes\n"
 }

@@ -73,5 +73,5 @@ test "an accept file's name can't add a line either" {
 
 test "a summary of packing counts in the singular too" {
   expect packing(shrinking.shrink(chain(0, "else -> s0")), 17)
-    == "packed 1 state into 1 (0 merged, 0 unreachable) and 1 byte class, in 17 bytes"
+    == "packed 1 state into 1 (0 merged, 0 unreachable) and 1 byte class, in 17 bytes\n"
 }
