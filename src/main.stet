@@ -168,12 +168,13 @@ fn run_compare(left_file: cli.File, right_file: cli.File, options: Compare) -> u
       first == left_file and any load(second) returned right {
         second == right_file
           and if result == 0 {
-            verdicts.behave_alike(left, right) and print(_, reports.equivalent) returned _
+            verdicts.behave_alike(left.table, right.table)
+              and print(_, reports.equivalent) returned _
           } else {
-            result == 1 and any reports.difference(input, a_name, a, b_name, b) returned report {
-              (a_name == left_file.text() and a == left)
-                and (b_name == right_file.text() and b == right)
-                and verdicts.is_shortest_difference(left, right, input)
+            result == 1 and any reports.difference(input, a, b) returned report {
+              (a.name == left_file.text() and a == left)
+                and (b.name == right_file.text() and b == right)
+                and verdicts.is_shortest_difference(left.table, right.table, input)
                 and print(_, report) returned _
                 and if options.out is some(out) { save(out, input) returned _ }
             }
@@ -189,15 +190,15 @@ fn run_compare(left_file: cli.File, right_file: cli.File, options: Compare) -> u
   left = load(left_file)
   right = load(right_file)
   stream = guard_out(options.out, [left_file, right_file], accept_file: none, usual: :output)
-  match verdicts.compare(left, right) {
+  match verdicts.compare(left.table, right.table) {
     :equivalent => {
       print(stream, reports.equivalent)
       0
     }
     :different(found) => {
-      input = verdicts.prefer_text(left, right, found)
+      input = verdicts.prefer_text(left.table, right.table, found)
       if options.out is some(out) { save(out, input) }
-      print(stream, reports.difference(input, left_file.text(), left, right_file.text(), right))
+      print(stream, reports.difference(input, left, right))
       exit_different
     }
   }
@@ -207,8 +208,8 @@ fn run_review(left_file: cli.File, right_file: cli.File, options: Compare) -> u8
   // The exit code, the words and the saved input are all about the files that were named.
   claim if succeeds {
     any print_review(_, review, left, right) returned _ {
-      (any load_source(named) returned source { named == left_file and source == left })
-        and (any load_source(named) returned source { named == right_file and source == right })
+      (any load(named) returned source { named == left_file and source == left })
+        and (any load(named) returned source { named == right_file and source == right })
         and any reviews.review(a, b, accepted) returned found {
           (a == left.table and b == right.table and found == review)
             and if result == 0 {
@@ -241,8 +242,8 @@ fn run_review(left_file: cli.File, right_file: cli.File, options: Compare) -> u8
     refuse_same_pipe(right_file.path(), file.path())
   }
 
-  left = load_source(left_file)
-  right = load_source(right_file)
+  left = load(left_file, keeps_lines: true)
+  right = load(right_file, keeps_lines: true)
   accepted = match options.accept {
     some(file) => load_accept_file(file, left.table, right.table)
     none => AcceptFile.empty()
@@ -286,20 +287,20 @@ fn print_review(stream: Stream, review: Review, left: Source, right: Source) {
 fn run_shrink(file: cli.File) -> u8 {
   claim before print(_, text) {
     any load(named) returned source {
-      named == file and outputs.is_faithful(source, notation.parse(text))
+      named == file and outputs.is_faithful(source.table, notation.parse(text))
     }
   }
 
   claim if succeeds { print(:output, _) returned _ }
 
-  print(:output, outputs.shrunk_text(load(file)))
+  print(:output, outputs.shrunk_text(load(file).table))
   0
 }
 
 fn run_pack(file: cli.File, options: Pack) -> u8 {
   claim before save(_, bytes) {
     any load(named) returned source {
-      named == file and outputs.is_faithful(source, packed.decode(bytes))
+      named == file and outputs.is_faithful(source.table, packed.decode(bytes))
     }
   }
 
@@ -307,8 +308,8 @@ fn run_pack(file: cli.File, options: Pack) -> u8 {
 
   source = load(file)
   stream = guard_out(options.out, [file], accept_file: none, usual: :error)
-  shrunk = shrinking.shrink(source)
-  bytes = outputs.packed_bytes(source, shrunk)
+  shrunk = shrinking.shrink(source.table)
+  bytes = outputs.packed_bytes(source.table, shrunk)
   save(options.out, bytes)
   print(stream, reports.packing(shrunk, bytes.size))
   0
@@ -319,7 +320,7 @@ fn run_trace(file: cli.File, options: Trace) -> u8 {
   source = load(file)
   style = Style { actions_only: options.actions, chunk_size: options.chunk }
   var sample = io.reader_or_stdin(options.sample?.path())
-  var tracer = Tracer.new(source, style), out = ""
+  var tracer = Tracer.new(source.table, style), out = ""
   io.with_stdout(add => {
     while sample.next() is some(part) {
       tracer.feed(part, edit out)
@@ -334,16 +335,11 @@ fn run_trace(file: cli.File, options: Trace) -> u8 {
   0
 }
 
-fn load(file: cli.File) -> Table {
-  claim if succeeds {
-    any load_source(named) returned source { named == file and result == source.table }
-  }
-
-  load_source(file).table
-}
-
 // Reads a table in either form. The file may be a pipe, as in `<(git show main:json.table)`.
-fn load_source(file: cli.File) -> Source {
+// Only a review prints line numbers, and keeping them takes memory for every rule.
+fn load(file: cli.File, keeps_lines: Bool = false) -> Source {
+  claim if succeeds { result.name == file.text() }
+
   // The table is read from all of this file's bytes.
   claim before io.reader(path) { path == file.path() }
   claim if succeeds {
@@ -363,7 +359,8 @@ fn load_source(file: cli.File) -> Source {
   }
 
   parsed = notation.parse_with_lines(contents) catch mistake { fail mistake_in(file, mistake) }
-  Source { name: file.text(), table: parsed.table, lines: parsed.lines }
+  lines = if keeps_lines { take parsed.lines } else { none }
+  Source { name: file.text(), table: take parsed.table, lines }
 }
 
 fn load_accept_file(file: cli.File, left: Table, right: Table) -> AcceptFile {

@@ -11,15 +11,16 @@ pub const equivalent = "equivalent: the actions match on every input, including 
 
 const accepted = "accepted: every difference that was reached is meant\n"
 
-// A table and the file that it was read from. A packed one has no lines.
+// A table and the file that it was read from. A packed one has no lines, and nor has one that
+// was loaded without them.
 pub data Source { name: Text, table: Table, lines: Lines? }
 
 // An action that a table gave, and the state that it was in.
 type Reaction { state: Text, action: Text }
 
 // Describes a shortest input on which two tables differ.
-pub fn difference(input: [u8], left_name: Str, left: Table, right_name: Str, right: Table) -> Text {
-  proved require verdicts.is_shortest_difference(left, right, input)
+pub fn difference(input: [u8], left: Source, right: Source) -> Text {
+  proved require verdicts.is_shortest_difference(left.table, right.table, input)
 
   // The report opens with all of this input, and no other.
   claim result.starts_with(
@@ -28,15 +29,15 @@ pub fn difference(input: [u8], left_name: Str, left: Table, right_name: Str, rig
 
   // Each name goes with what its own table does where the two part.
   claim any parting_offset(shown, a, b) returned at {
-    (shown == input and a == left and b == right)
-      and has_side(left_name, left, input, at)
-      and has_side(right_name, right, input, at)
+    (shown == input and a == left.table and b == right.table)
+      and has_side(left, input, at)
+      and has_side(right, input, at)
   }
 
-  at = parting_offset(input, left, right)
+  at = parting_offset(input, left.table, right.table)
   heading(input, input.get(at))
-    + side(left_name, reaction(left, input, at))
-    + side(right_name, reaction(right, input, at))
+    + side(left.name, reaction(left.table, input, at))
+    + side(right.name, reaction(right.table, input, at))
 }
 
 fn heading(input: [u8], shown_on: Event) -> Text {
@@ -49,10 +50,10 @@ fn heading(input: [u8], shown_on: Event) -> Text {
   "different: a shortest input that shows it is {spelling.of_bytes(input)} ({size})\n{place}:\n"
 }
 
-// Whether a line was written that gives this name to the table's reaction at this offset.
-spec fn has_side(name: Str, source: Table, input: [u8], at: Size) -> Bool {
+// Whether a line was written that gives the file's name to its table's reaction at this offset.
+spec fn has_side(source: Source, input: [u8], at: Size) -> Bool {
   any reaction(asked, fed, offset) returned given {
-    asked == source and fed == input and offset == at and side(name, given) called
+    asked == source.table and fed == input and offset == at and side(source.name, given) called
   }
 }
 

@@ -2,6 +2,8 @@ import ./model { Model }
 import ./notation
 import ./shrinking
 
+fn named(name: Str, take source: Table) -> Source { Source { name, table: source, lines: none } }
+
 // Returns the line that says what a table does at this offset.
 fn line_for(file_name: Str, plain: Model, input: [u8], at: Int) -> Text {
   action = plain.run(input)[at]
@@ -18,7 +20,8 @@ test "a report names the states and actions where the model's runs first part" {
     while a.run(input)[at] == b.run(input)[at] { at += 1 }
 
     size = if input.size == 1 { "1 byte" } else { "{input.size} bytes" }
-    report = difference(input, "old", notation.parse(a.text()), "new", notation.parse(b.text()))
+    left = named("old", notation.parse(a.text()))
+    report = difference(input, left, named("new", notation.parse(b.text())))
     expect report.lines() == [
       "different: a shortest input that shows it is {spelling.of_bytes(input)} ({size})",
       if at == input.size {
@@ -45,23 +48,21 @@ fn chain(size: Int, last_rules: Str) -> Table {
 
 test "a report follows a long input all the way, and shows all of it" {
   input = "a".repeat(1200) + "!"
-  quiet = chain(1200, "else -> s0")
-  expect difference(input, "old", quiet, "new", chain(1200, "else -> s0\n'!' -> s0 bang")).lines()
-    == [
-      "different: a shortest input that shows it is \"{input}\" (1,201 bytes)",
-      "on its last byte, '!':",
-      "  old: state s1200 gives no action",
-      "  new: state s1200 gives bang",
-    ]
+  quiet = named("old", chain(1200, "else -> s0"))
+  loud = named("new", chain(1200, "else -> s0\n'!' -> s0 bang"))
+  expect difference(input, quiet, loud).lines() == [
+    "different: a shortest input that shows it is \"{input}\" (1,201 bytes)",
+    "on its last byte, '!':",
+    "  old: state s1200 gives no action",
+    "  new: state s1200 gives bang",
+  ]
 }
 
 test "a file's name can't add a line to a report, or change the terminal" {
   report = difference(
     "",
-    "a\nequivalent",
-    chain(0, "else -> s0"),
-    "\u{1b}[2J",
-    chain(0, "else -> s0\nend x"),
+    named("a\nequivalent", chain(0, "else -> s0")),
+    named("\u{1b}[2J", chain(0, "else -> s0\nend x")),
   )
   expect report.lines().size == 4 and not report.has(0x1b)
 }
