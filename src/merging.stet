@@ -63,37 +63,53 @@ fn refine<n>(
   partition.places.map(place => place.block)
 }
 
-// A table's states, in blocks by the actions that they give at once. A block is a position in
-// `known`, whose keys have the end action and then the one for each class.
-type ActionBlocks { of_states: List<BlockId>, known: Map<List<Action>, Bool> }
+// A table's states, in blocks by the actions that they give at once. A key of `by_actions` has the
+// end action, and then the one for each class.
+type ActionBlocks { of_states: List<BlockId>, by_actions: Map<List<Action>, BlockId> }
 
 fn ActionBlocks.new(source: Table) -> ActionBlocks {
-  var known = Map<List<Action>, Bool>(), actions = List<Action>(), of_states = List<BlockId>()
+  var by_actions = Map<List<Action>, BlockId>(), of_states = List<BlockId>()
+  var actions = List<Action>()
   for state, end_action in source.end_actions {
     actions.clear()
     actions.push(end_action)
     for step in source.row(State(state)) { actions.push(step.action) }
-    of_states.push(BlockId(known.position_or_insert(actions[..], true)))
+    new_block = BlockId(by_actions.size)
+    of_states.push(by_actions.get_or_insert(actions[..], new_block))
   }
 
-  ActionBlocks { of_states, known }
+  ActionBlocks { of_states, by_actions }
+}
+
+fn ActionBlocks.count(self) -> Size { @by_actions.size }
+
+// Returns one state from each block.
+fn ActionBlocks.samples(self) -> List<State> {
+  var samples = List.filled(@count(), State(0))
+  for state, block in @of_states { samples[block] = State(state) }
+  samples
 }
 
 // Returns each state's block by the actions that it gives at once, numbered from 0 with no gaps.
+//
+// The left table's blocks keep their numbers. Each of the right one's joins the left block that
+// gives the same actions, or else takes the next free number.
 fn joint_action_blocks(joint: Joint) -> List<BlockId> {
   left = ActionBlocks.new(joint.pairing.left)
-  var blocks = copy left.of_states, count = left.known.size, renumbered = List<BlockId>()
-  for own_block in ActionBlocks.new(joint.pairing.right).of_states {
-    if own_block == renumbered.size {
-      actions = actions_by_left_class(joint, State(blocks.size))
-      block = if actions is some(key) { left.known.position(key) else count } else { count }
-      if block == count { count += 1 }
-      renumbered.push(BlockId(block))
+  right = ActionBlocks.new(joint.pairing.right)
+  var renumbered = List<BlockId>(), next_free = left.count()
+  for sample in right.samples() {
+    actions = actions_by_left_class(joint, joint.right_state(sample))
+    if actions is some(key) and left.by_actions.get(key) is some(block) {
+      renumbered.push(block)
+    } else {
+      renumbered.push(BlockId(next_free))
+      next_free += 1
     }
-
-    blocks.push(renumbered[own_block])
   }
 
+  var blocks = take left.of_states
+  for block in right.of_states { blocks.push(renumbered[block]) }
   blocks
 }
 
