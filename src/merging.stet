@@ -15,7 +15,8 @@ pub type BlockId = u32
 // Returns each state's block. Two states share one exactly if no input tells them apart.
 pub fn find_blocks(source: Table) -> List<BlockId> {
   partition = Partition.new(ActionBlocks.new(source).of_states)
-  refine(partition, [Arrivals.new(source, 0)], probing.of_table(source))
+  arrivals = Arrivals.new(source, 0)
+  refine(partition, [Predecessors.new(source, arrivals)], probing.of_table(source))
 }
 
 // The same, for the states of two tables together.
@@ -23,13 +24,14 @@ pub fn find_joint_blocks(joint: Joint) -> List<BlockId> {
   partition = Partition.new(joint_action_blocks(joint))
   left = Arrivals.new(joint.pairing.left, 0)
   right = Arrivals.new(joint.pairing.right, joint.pairing.left.state_count())
-  refine(partition, [left, right], joint.pairing.probes)
+  sides = [Predecessors.new(joint.pairing.left, left), Predecessors.new(joint.pairing.right, right)]
+  refine(partition, sides, joint.pairing.probes)
 }
 
-// `probes` has a byte from each group that none of the tables tells apart.
+// There's a side for each table, and `probes` has a byte from each group that none tells apart.
 fn refine<n>(
   take partition: Partition,
-  take sources: [Arrivals; n],
+  take sides: [Predecessors; n],
   probes: [u8],
 ) -> List<BlockId> {
   var probe_set = ByteSet.empty()
@@ -41,17 +43,17 @@ fn refine<n>(
   var splitter = 0
   while splitter < partition.blocks.size {
     var bytes = ByteSet.empty()
-    for edit arrivals in sources {
-      bytes = bytes.union(arrivals.gather(partition.members_of(splitter)))
+    for edit side in sides {
+      bytes = bytes.union(side.gather(partition.members_of(splitter)))
     }
 
     var previous: u8? = none
     bytes.intersection(probe_set).each(byte => {
       // In a sparse table, most bytes bring the same states, which can't split anything again.
-      if previous is some(last) and sources.all(arrivals => arrivals.agree(byte, last)) { return }
+      if previous is some(last) and sides.all(side => side.agree(byte, last)) { return }
       previous = byte
-      for arrivals in sources {
-        for state in arrivals.gathered_for(byte) { partition.mark(state) }
+      for side in sides {
+        for state in side.on_byte(byte) { partition.mark(state) }
       }
 
       partition.split_marked()
@@ -133,17 +135,7 @@ type Arrival { from: State, class: u8 }
 
 // Every step of a table, sorted by the state that it leads to. Its states are numbered from
 // `shift`.
-type Arrivals {
-  shift: Size,
-  class_of: [u8; 256],
-  class_bytes: List<ByteSet>,
-  all: List<Arrival>,
-  starts: List<Int>,
-
-  // For each class, the states that it takes into the latest splitter.
-  gathered: List<List<State>>,
-  classes_met: List<u8> = [],
-}
+type Arrivals { shift: Size, all: List<Arrival>, starts: List<Int> }
 
 fn Arrivals.new(source: Table, shift: Size) -> Arrivals {
   // Each start begins at the end of its state's run, and moves down as the run is filled.
@@ -159,27 +151,42 @@ fn Arrivals.new(source: Table, shift: Size) -> Arrivals {
     }
   }
 
-  Arrivals {
-    shift,
+  Arrivals { shift, all, starts }
+}
+
+// Returns the steps that lead to a state, which are none if it's the other table's.
+fn Arrivals.at(self, state: State) -> [Arrival] {
+  own = state - @shift
+  if 0 <= own < @starts.size - 1 { @all[@starts[own]..@starts[own + 1]] } else { [] }
+}
+
+// Scratch space for the states that each of a table's classes takes into the latest splitter.
+type Predecessors {
+  arrivals: read Arrivals,
+  class_of: [u8; 256],
+  class_bytes: List<ByteSet>,
+  by_class: List<List<State>>,
+  classes_met: List<u8> = [],  // The classes whose lists aren't empty.
+}
+
+fn Predecessors.new(source: Table, arrivals: Arrivals) -> Predecessors {
+  Predecessors {
+    arrivals,
     class_of: source.class_of,
     class_bytes: byte_sets.by_class(source),
-    all,
-    starts,
-    gathered: List.filled(source.class_count, List<State>()),
+    by_class: List.filled(source.class_count, List<State>()),
   }
 }
 
-// Finds this table's steps into the splitter, and returns the bytes that they're for.
-fn Arrivals.gather(edit self, splitter: [State]) -> ByteSet {
-  for class in @classes_met { @gathered[class].clear() }
+// Starts again with this splitter, and returns the bytes that take any state into it.
+fn Predecessors.gather(edit self, splitter: [State]) -> ByteSet {
+  for class in @classes_met { @by_class[class].clear() }
   @classes_met.clear()
 
   for member in splitter {
-    state = member - @shift
-    if not 0 <= state < @starts.size - 1 { continue }  // It's the other table's.
-    for arrival in @all[@starts[state]..@starts[state + 1]] {
-      if @gathered[arrival.class].is_empty() { @classes_met.push(arrival.class) }
-      @gathered[arrival.class].push(arrival.from)
+    for arrival in @arrivals.at(member) {
+      if @by_class[arrival.class].is_empty() { @classes_met.push(arrival.class) }
+      @by_class[arrival.class].push(arrival.from)
     }
   }
 
@@ -188,9 +195,9 @@ fn Arrivals.gather(edit self, splitter: [State]) -> ByteSet {
   bytes
 }
 
-fn Arrivals.gathered_for(self, byte: u8) -> [State] { @gathered[@class_of[byte]] }
+fn Predecessors.on_byte(self, byte: u8) -> [State] { @by_class[@class_of[byte]] }
 
-fn Arrivals.agree(self, a: u8, b: u8) -> Bool { @gathered_for(a) == @gathered_for(b) }
+fn Predecessors.agree(self, a: u8, b: u8) -> Bool { @on_byte(a) == @on_byte(b) }
 
 // A block is the run first..end of `Partition.members`. During a split, its first `marked` members
 // are the ones that are leaving the others.
