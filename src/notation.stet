@@ -13,16 +13,21 @@ type MentionId = u32
 
 type Mention { first_line: Int, declared_as: State? = none }
 
+// What comes after a rule's `->`.
+data Target { next: MentionId, action: Action }
+
 // `bytes` is a position in `Draft.used_sets`.
-type Rule { state: State, bytes: u32, next: MentionId, action: Action, line: Int }
+data Rule { state: State, bytes: u32, target: Target, line: Int }
+
+// A state's `else`, which becomes a rule once it's known which bytes are left for it.
+type Fallback { target: Target, line: Int }
 
 // The state whose rules are being read.
 type OpenState {
   state: State,
   line: Int,
   covered: ByteSet = ByteSet.empty(),
-  otherwise: (MentionId, Action)? = none,
-  else_line: Int = 0,  // It's set along with `otherwise`.
+  otherwise: Fallback? = none,
 }
 
 // What the lines so far have said.
@@ -51,13 +56,13 @@ type Draft {
   claim every rule in @rules {
     rule.state < @state_names.size
       and rule.bytes < @used_sets.size
-      and rule.next < @mentions.size
-      and rule.action < @action_names.size
+      and rule.target.next < @mentions.size
+      and rule.target.action < @action_names.size
   }
   claim if @open is some(open) {
     open.state == @state_names.size - 1
-      and if open.otherwise is some((next, action)) {
-        next < @mentions.size and action < @action_names.size
+      and if open.otherwise is some(fallback) {
+        fallback.target.next < @mentions.size and fallback.target.action < @action_names.size
       }
   }
 
@@ -171,19 +176,19 @@ fn Draft.close_state(edit self) {
 
   // A gap is never guessed at: only the state's own `else` can fill it.
   claim before Draft.add_rule(_, _, _, target, _) {
-    (old @open) is some(open) and open.otherwise == target
+    (old @open) is some(open) and open.otherwise?.target == target
   }
 
   open = @open else return
   left = open.covered.complement()
   if not left.is_empty() {
     name = @state_names[open.state]
-    target = open.otherwise else fail Mistake {
+    fallback = open.otherwise else fail Mistake {
       line: open.line,
       message: "state {tokens.brief_name(name)} has no rule for {spelling.of_set(left)}",
     }
 
-    @add_rule(open, left, target, open.else_line)
+    @add_rule(open, left, fallback.target, fallback.line)
   }
 
   @open = none
@@ -204,7 +209,7 @@ fn Draft.read_rule(edit self, edit line: Line) {
       and if now.otherwise != was.otherwise {
         was.otherwise is none
           and Line.eat_keyword(_, "else") returned true
-          and any Draft.read_target returned target { now.otherwise == target }
+          and any Draft.read_target returned target { now.otherwise?.target == target }
       }
   }
 
@@ -215,7 +220,8 @@ fn Draft.read_rule(edit self, edit line: Line) {
     @end_lines[open.state] = line.number
   } else if line.eat_keyword("else") {
     if open.otherwise is not none { fail line.mistake("the state already has an `else`") }
-    @open = OpenState { ..open, otherwise: @read_target(edit line), else_line: line.number }
+    fallback = Fallback { target: @read_target(edit line), line: line.number }
+    @open = OpenState { ..open, otherwise: fallback }
   } else {
     bytes = @read_bytes(edit line)
     clash = bytes.intersection(open.covered)
@@ -227,14 +233,10 @@ fn Draft.read_rule(edit self, edit line: Line) {
   }
 }
 
-fn Draft.add_rule(
-  edit self,
-  open: OpenState,
-  bytes: ByteSet,
-  target: (MentionId, Action),
-  line: Int,
-) {
-  proved require @open == open and target.0 < @mentions.size and target.1 < @action_names.size
+fn Draft.add_rule(edit self, open: OpenState, bytes: ByteSet, target: Target, line: Int) {
+  proved require @open == open
+    and target.next < @mentions.size
+    and target.action < @action_names.size
   proved require every byte: u8 { not (bytes.has(byte) and open.covered.has(byte)) }
   claim @open == OpenState { ..open, covered: open.covered.union(bytes) }
 
@@ -243,21 +245,14 @@ fn Draft.add_rule(
     and @rules == old @rules + [rule]
     and rule.state == open.state
     and @used_sets.key_at(rule.bytes) == bytes
-    and (rule.next, rule.action) == target
+    and rule.target == target
   claim every at in 0..(old @used_sets).size {
     @used_sets.key_at(at) == (old @used_sets).key_at(at)
   }
 
   @used_sets.add(bytes)
   position = @used_sets.position(bytes) else panic("it was just added")
-  @rules.push(Rule {
-    state: open.state,
-    bytes: u32(position),
-    next: target.0,
-    action: target.1,
-    line,
-  })
-
+  @rules.push(Rule { state: open.state, bytes: u32(position), target, line })
   @open = OpenState { ..open, covered: open.covered.union(bytes) }
 }
 
@@ -288,12 +283,14 @@ fn Draft.read_part(self, edit line: Line) -> ByteSet? {
 }
 
 // Reads `-> STATE` or `-> STATE ACTION`.
-fn Draft.read_target(edit self, edit line: Line) -> (MentionId, Action) {
-  claim if succeeds { result.0 < @mentions.size and result.1 < @action_names.size }
+fn Draft.read_target(edit self, edit line: Line) -> Target {
+  claim if succeeds {
+    result.next < @mentions.size and result.action < @action_names.size
+  }
 
   if not line.eat("->") { fail line.expected("`->`") }
   next = @read_mention(edit line)
-  (next, @read_action(edit line) else no_action)
+  Target { next, action: @read_action(edit line) else no_action }
 }
 
 fn Draft.read_mention(edit self, edit line: Line) -> MentionId {
@@ -342,8 +339,8 @@ fn Draft.finish(take self) -> Parsed {
       every byte: u8 {
         step = result.table.step(rule.state, byte)
         if covers(rule, old @used_sets, rule.state, byte) {
-          result.table.state_names[step.next] == (old @mentions).key_at(rule.next)
-            and step.action == rule.action
+          result.table.state_names[step.next] == (old @mentions).key_at(rule.target.next)
+            and step.action == rule.target.action
         }
       }
     }
@@ -433,7 +430,7 @@ fn Draft.lay_out(self, classes: Classes, states: [State]) -> List<Step> {
       is_laid_out(@rules[done], @used_sets, classes, states, steps)
     }
 
-    step = Step { next: states[rule.next], action: rule.action }
+    step = Step { next: states[rule.target.next], action: rule.target.action }
     fill_row(edit steps, rule.state, @used_sets.key_at(rule.bytes), classes, lowest_bytes, step)
   }
 
@@ -447,10 +444,10 @@ spec fn is_laid_out(
   states: [State],
   steps: [Step],
 ) -> Bool {
-  rule.next < states.size and every byte: u8 {
+  rule.target.next < states.size and every byte: u8 {
     if covers(rule, sets, rule.state, byte) {
       steps.get(rule.state * classes.count + classes.class_of[byte])
-        == Step { next: states[rule.next], action: rule.action }
+        == Step { next: states[rule.target.next], action: rule.target.action }
     }
   }
 }
