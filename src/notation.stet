@@ -1,23 +1,17 @@
 // Reads a table from its text. README.md describes the notation.
-import ./byte_sets { ByteSet, Classes }
+import ./byte_sets { ByteSet }
+import ./layout
+import ./line_numbers { Lines }
+import ./rules { MentionId, Rule, Target, covers, has_no_clash, is_ruled }
 import ./spelling
-import ./tables { Action, Event, State, Step, Table, no_action }
+import ./tables { Action, State, Table, no_action }
 import ./tokens { Line, Mistake }
 
 // These start a line, so a set that had one as its name couldn't start a rule.
 const keywords: List<Text> = ["start", "set", "state", "else", "end"]
 
-// A state can be named before it's declared, so until the end it's known by its position in
-// `Draft.mentions`.
-type MentionId = u32
-
+// A state's name that has been met. Its position in `Draft.mentions` is its MentionId.
 type Mention { first_line: Int, declared_as: State? = none }
-
-// What comes after a rule's `->`.
-data Target { next: MentionId, action: Action }
-
-// `bytes` is a position in `Draft.used_sets`.
-data Rule { state: State, bytes: u32, target: Target, line: Int }
 
 // A state's `else`, which becomes a rule once it's known which bytes are left for it.
 type Fallback { target: Target, line: Int }
@@ -76,37 +70,6 @@ type Draft {
         == if @open is some(open) and open.state == state { open.covered.has(byte) } else { true }
     }
   }
-
-spec fn covers(rule: Rule, sets: Set<ByteSet>, state: Int, byte: u8) -> Bool {
-  rule.state == state and rule.bytes < sets.size and sets.key_at(rule.bytes).has(byte)
-}
-
-spec fn is_ruled(rules: [Rule], sets: Set<ByteSet>, state: Int, byte: u8) -> Bool {
-  any at in 0..rules.size { covers(rules[at], sets, state, byte) }
-}
-
-spec fn has_no_clash(rules: [Rule], sets: Set<ByteSet>) -> Bool {
-  every at, rule in rules {
-    every earlier in 0..at {
-      every byte: u8 {
-        not (covers(rule, sets, rule.state, byte)
-          and covers(rules[earlier], sets, rule.state, byte))
-      }
-    }
-  }
-}
-
-// Where each of a table's actions is written. The rules are in the order of their states.
-pub type Lines { rules: List<Rule>, used_sets: Set<ByteSet>, end_lines: List<Int> }
-
-// Returns the line of the byte's rule. For the end, it's the state's `end` line, or failing that
-// its `state` line.
-pub fn Lines.number_for(self, state: State, event: Event) -> Int {
-  byte = event else return @end_lines[state]
-  first = @rules.partition_point(rule => rule.state < state)
-  @rules[first..].first_where(rule => @used_sets.key_at(rule.bytes).has(byte))?.line
-    else panic("a state has a rule for every byte")
-}
 
 pub data Parsed { table: Table, lines: Lines }
 
@@ -348,8 +311,8 @@ fn Draft.finish(take self) -> Parsed {
 
   states = @mentioned_states()
   start = @start else fail Mistake { line: 1, message: "the table has no `start` line" }
-  classes = classes_of(@used_sets)
-  steps = @lay_out(classes, states)
+  classes = layout.classes_of(@used_sets)
+  steps = layout.lay_out(@rules, @used_sets, classes, states, @state_names.size)
 
   // allow(slow-guard): it's one pass over each table that's read.
   built = Table {
@@ -385,130 +348,4 @@ fn Draft.mentioned_states(self) -> List<State> {
   }
 
   states
-}
-
-// Groups the bytes that none of the sets tells apart.
-fn classes_of(sets: Set<ByteSet>) -> Classes {
-  claim every at in 0..sets.size { has_whole_classes(sets.key_at(at), result) }
-
-  var classes = Classes.new()
-  for at in 0..sets.size {
-    set = sets.key_at(at)
-    if classes.count < 256 { classes.split_by(byte => Int(set.has(byte))) }
-  }
-
-  classes
-}
-
-spec fn has_whole_classes(set: ByteSet, classes: Classes) -> Bool {
-  every a: u8, b: u8 {
-    if classes.class_of[a] == classes.class_of[b] { set.has(a) == set.has(b) }
-  }
-}
-
-// Returns the table's steps. Each state's rules cover every byte once, so this writes every step
-// once.
-fn Draft.lay_out(self, classes: Classes, states: [State]) -> List<Step> {
-  proved require states.size == @mentions.size
-    and every state in states { state < @state_names.size }
-  proved require every at in 0..@used_sets.size {
-    has_whole_classes(@used_sets.key_at(at), classes)
-  }
-
-  claim result.size == @state_names.size * classes.count
-  claim every step in result {
-    step.next < @state_names.size and step.action < @action_names.size
-  }
-
-  claim every rule in @rules { is_laid_out(rule, @used_sets, classes, states, result) }
-
-  var steps = List.filled(@state_names.size * classes.count, Step { next: 0, action: no_action })
-  lowest_bytes = classes.lowest_bytes()
-  for at, rule in @rules {
-    // A rule can't undo an earlier one, since they would have to share a class, and so a byte.
-    invariant every done in 0..at {
-      is_laid_out(@rules[done], @used_sets, classes, states, steps)
-    }
-
-    step = Step { next: states[rule.target.next], action: rule.target.action }
-    fill_row(edit steps, rule.state, @used_sets.key_at(rule.bytes), classes, lowest_bytes, step)
-  }
-
-  steps
-}
-
-spec fn is_laid_out(
-  rule: Rule,
-  sets: Set<ByteSet>,
-  classes: Classes,
-  states: [State],
-  steps: [Step],
-) -> Bool {
-  rule.target.next < states.size and every byte: u8 {
-    if covers(rule, sets, rule.state, byte) {
-      steps.get(rule.state * classes.count + classes.class_of[byte])
-        == Step { next: states[rule.target.next], action: rule.target.action }
-    }
-  }
-}
-
-// Gives a state this step for these bytes.
-fn fill_row(
-  edit steps: [Step],
-  state: State,
-  bytes: ByteSet,
-  classes: Classes,
-  lowest_bytes: ByteSet,
-  step: Step,
-) {
-  proved require (state + 1) * classes.count <= steps.size
-  proved require has_whole_classes(bytes, classes) and lowest_bytes == classes.lowest_bytes()
-  spec first = state * classes.count
-  claim every byte: u8 {
-    at = first + classes.class_of[byte]
-    steps[at] == if bytes.has(byte) { step } else { (old steps)[at] }
-  }
-
-  claim every at in 0..steps.size {
-    steps[at] == (old steps)[at] or (first <= at < first + classes.count and steps[at] == step)
-  }
-
-  var left = bytes.intersection(lowest_bytes)
-  spec wanted = left
-  for quarter in 0..4 {
-    while left.take_lowest(quarter) is some(byte) {
-      decreases left.count()
-      invariant every other: u8 {
-        if left.has(other) { wanted.has(other) and other / 64 >= quarter }
-      }
-
-      invariant is_filled(old steps, steps, first, classes, wanted, left, step)
-
-      steps[Int(state) * classes.count + classes.class_of[byte]] = step
-    }
-  }
-}
-
-// Whether the row at `first` has the step for each wanted byte that isn't left, and has changed
-// only for wanted bytes.
-spec fn is_filled(
-  before: [Step],
-  steps: [Step],
-  first: Int,
-  classes: Classes,
-  wanted: ByteSet,
-  left: ByteSet,
-  step: Step,
-) -> Bool {
-  steps.size == before.size
-    and (every byte: u8 {
-      if wanted.has(byte) and not left.has(byte) {
-        steps.get(first + classes.class_of[byte]) == step
-      }
-    })
-    and every at in 0..steps.size {
-      steps[at] == before[at]
-        or (steps[at] == step
-          and any byte: u8 { wanted.has(byte) and at == first + classes.class_of[byte] })
-    }
 }

@@ -1,6 +1,6 @@
 // The words that a reviewer reads. Each public text is made of whole lines, ready to print.
 import printf
-import ./notation { Lines }
+import ./line_numbers { Lines }
 import ./reviews { Difference, Review }
 import ./shrinking { Shrunk }
 import ./spelling
