@@ -30,6 +30,7 @@ pub fn choose(groups: [ByteSet], bytes: ByteSet) -> List<u8> {
     }
   }
 
+  proof ranking.ranks_every_byte()
   var probes = List<u8>(), rest = bytes
   for byte in ranking.ranked_bytes {
     invariant every other: u8 {

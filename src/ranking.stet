@@ -26,10 +26,15 @@ fn rank_bytes() -> List<u8> {
   ranked
 }
 
+pub proof fn ranks_every_byte() {
+  claim every byte: u8 { ranked_bytes.has(byte) }
+}
+
 pub fn rank_of(byte: u8) -> Int { ranked_bytes.find(byte) else panic("every byte has a rank") }
 
 pub fn first_of(bytes: ByteSet) -> u8? {
   claim if result is some(first) { bytes.has(first) } else { bytes.is_empty() }
 
+  proof ranks_every_byte()
   ranked_bytes.first_where(byte => bytes.has(byte))
 }
