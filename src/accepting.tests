@@ -1,4 +1,4 @@
-import ./notation
+import ./helpers { Damage, check_damaged, check_long_words, mistake_from, table_of, unfold }
 import ./outlines
 import ./spelling
 import ./tables { no_action }
@@ -7,21 +7,15 @@ import ./tables { no_action }
 const before = "start a\nstate a\nelse -> end x\nstate end\nelse -> a y"
 const after = "start a\nstate stop\nelse -> a y\nstate a\nelse -> stop x"
 
-// Each semicolon stands for a new line.
-fn accept_file(text: Str) -> AcceptFile {
-  parse(text.replace(";", "\n"), notation.parse(before), notation.parse(after))
-}
+fn read_file(text: [u8]) -> AcceptFile { parse(text, table_of(before), table_of(after)) }
 
-fn mistake_in(text: Str) -> Text {
-  _ = accept_file(text) catch mistake { return "{mistake.line}: {mistake.message}" }
-  "none"
-}
+fn mistake_in(text: Str) -> Text { mistake_from(() => read_file(unfold(text))) }
 
 // In state a of both tables, x has become y.
 const x_to_y = Change { pair: Pair { left: 0, right: 1 }, left_action: 1, right_action: 1 }
 
 fn matched(text: Str, ruling: Ruling, change: Change) -> Text {
-  found = accept_file(text).events_for(ruling, change)
+  found = read_file(unfold(text)).events_for(ruling, change)
   spelling.of_set(found.bytes) + if found.has_end { " end" } else { "" }
 }
 
@@ -84,21 +78,9 @@ test mistake_in {
 const sample = "allow a * '0'..'9' \"+-\" -> x -  # why\nstop * stop end -> - y\n"
 
 test "wherever a long word is put, its message shows at most 80 bytes of it" {
-  piece = each("z", "7", "!")
-  for at in 0..=sample.size {
-    text = "{sample[..at]}{piece.repeat(5000)}{sample[at..]}"
-    expect not mistake_in(text).contains(piece.repeat(81))
-  }
+  check_long_words(sample, read_file)
 }
 
-test "a damaged file is read or refused, and never panics" (edits: List<(u16, u8?)>) {
-  var text = copy sample.bytes
-  for (position, new_byte) in edits.first_items(4) {
-    at = Int(position) % text.size
-    if new_byte is some(byte) { text[at] = byte } else { text.truncate(at + 1) }
-  }
-
-  _ = parse(text, notation.parse(before), notation.parse(after)) catch mistake {
-    expect 1 <= mistake.line <= text.count(byte => byte == '\n') + 1
-  }
+test "a damaged file is read or refused, and never panics" (edits: List<Damage>) {
+  check_damaged(sample, edits, read_file)
 }

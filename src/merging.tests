@@ -1,3 +1,4 @@
+import ./helpers { ring, table_of }
 import ./model
 import ./notation
 
@@ -10,13 +11,8 @@ test "states share a block exactly if no input tells them apart" (seed: u32) {
 }
 
 test "a long ring is split all the way around" {
-  var text = "start s0\n"
-  for state in 0..3000 {
-    text.add("state s{state}\nelse -> s{(state + 1) % 3000}\n")
-    if state % 1000 == 0 { text.add("end mark\n") }
-  }
-
-  blocks = find_blocks(notation.parse(text))
+  states = ring(3000, state => if state % 1000 == 0 { ";end mark" } else { "" })
+  blocks = find_blocks(table_of("start s0;{states}"))
   expect Set.of(blocks).size == 1000
   expect blocks[..2000] == blocks[1000..]
 }

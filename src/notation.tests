@@ -1,4 +1,5 @@
 import random
+import ./helpers { Damage, check_damaged, check_long_words, mistake_from, unfold }
 import ./model
 import ./outlines
 
@@ -75,13 +76,7 @@ test "keywords can name states and actions" {
   expect read.describe(0, 0) == "end/start" and read.action_names[read.end_actions[0]] == "end"
 }
 
-fn mistake_in_bytes(text: [u8]) -> Text {
-  _ = parse(text) catch mistake { return "{mistake.line}: {mistake.message}" }
-  "none"
-}
-
-// Each semicolon stands for a new line.
-fn mistake_in(text: Str) -> Text { mistake_in_bytes(text.replace(";", "\n")) }
+fn mistake_in(text: Str) -> Text { mistake_from(() => parse(unfold(text))) }
 
 test "a gap is refused" {
   expect mistake_in("") == "1: the table has no `start` line"
@@ -205,8 +200,8 @@ test "a line break in any comment of a random table is refused at its line" (see
     (start, end) = rng.choice(page.comments) else return
     at = rng.between(start + 1, end)
     line = page.text[..at].count(byte => byte == '\n') + 1
-    expect mistake_in_bytes(concat([page.text[..at], line_break, "end x", page.text[at..]]))
-      == "{line}: a comment can't hold a line break"
+    text = concat([page.text[..at], line_break, "end x", page.text[at..]])
+    expect mistake_from(() => parse(text)) == "{line}: a comment can't hold a line break"
   }
 }
 
@@ -297,21 +292,9 @@ test "a list of bytes is never cut" {
 }
 
 test "wherever a long word is put in a table, its message shows at most 80 bytes of it" {
-  piece = each("z", "7", "!")
-  for at in 0..=numbers.size {
-    text = "{numbers[..at]}{piece.repeat(5000)}{numbers[at..]}"
-    expect not mistake_in(text).contains(piece.repeat(81))
-  }
+  check_long_words(numbers, parse)
 }
 
-test "damaged text is read or refused, and never panics" (edits: List<(u16, u8?)>) {
-  var text = copy numbers.bytes
-  for (position, new_byte) in edits.first_items(4) {
-    at = Int(position) % text.size
-    if new_byte is some(byte) { text[at] = byte } else { text.truncate(at + 1) }
-  }
-
-  _ = parse(text) catch mistake {
-    expect 1 <= mistake.line <= text.count(byte => byte == '\n') + 1
-  }
+test "damaged text is read or refused, and never panics" (edits: List<Damage>) {
+  check_damaged(numbers, edits, parse)
 }

@@ -1,12 +1,11 @@
 import random
+import ./helpers { table_of }
 import ./model { Model }
 import ./outlines
 import ./tables { State, Step }
 
-fn parsed(text: Str) -> Table { notation.parse(text.replace(";", "\n")) }
-
 test "shrunk text says what became of each state" {
-  source = parsed(
+  source = table_of(
     "start a;state dead;else -> a;state a;'0'..'4' -> b go;'5'..'9' '_' -> c go;else -> a;"
       + "state b;else -> a;end stop;state c;else -> a;end stop"
   )
@@ -26,16 +25,16 @@ test "shrunk text says what became of each state" {
 
 test "shrunk text reads back as the shrunk table, which shrinks no further" (seed: u32) {
   (_, plain) = model.random_rewrite(seed)
-  source = parsed(plain.text())
+  source = table_of(plain.text())
   smallest = shrinking.shrink(source).smallest
-  read_back = parsed(shrunk_text(source))
+  read_back = table_of(shrunk_text(source))
   expect read_back.state_names == smallest.state_names
   expect shrinking.shrink(read_back).smallest == smallest
 }
 
 test "a packed table gives the model's actions, and packs to the same bytes again" (seed: u32) {
   (_, plain) = model.random_rewrite(seed)
-  source = parsed(plain.text())
+  source = table_of(plain.text())
   bytes = packed_bytes(source, shrinking.shrink(source))
   read_back = packed.decode(bytes)
   expect read_back.state_count() <= plain.states.size
@@ -82,7 +81,7 @@ test "shrunk text has the model's states, names, order and comments" (seed: u32,
     )
   }
 
-  lines = shrunk_text(parsed(plain.text())).lines()
+  lines = shrunk_text(table_of(plain.text())).lines()
   expect lines.filter(line => line != "" and not line.starts_with(" ")).map(line => copy line)
     == expected
 }
@@ -90,7 +89,7 @@ test "shrunk text has the model's states, names, order and comments" (seed: u32,
 test "a packed table has the model's steps on all 256 bytes, in the fewest classes" (seed: u32) {
   (_, plain) = model.wide_rewrite(seed)
   (kept, homes) = plain_shrink(plain)
-  source = parsed(plain.text())
+  source = table_of(plain.text())
   read_back = packed.decode(packed_bytes(source, shrinking.shrink(source)))
   expect read_back.end_actions.map(action => copy read_back.action_names[action])
     == kept.map(state => copy plain.states[state].end)
@@ -114,7 +113,7 @@ test "a table packs to the same bytes however it's written or unrolled" (seed: u
   var rng = random.new(seed)
   plain = model.wide_model(edit rng)
   a = notation.parse(outlines.of_model(plain, edit rng).write(edit rng).text)
-  b = parsed(plain.unrolled(edit rng).text())
+  b = table_of(plain.unrolled(edit rng).text())
   expect packed_bytes(a, shrinking.shrink(a)) == packed_bytes(b, shrinking.shrink(b))
   expect verdicts.compare(notation.parse(shrunk_text(a)), b) == :equivalent
 }

@@ -1,14 +1,13 @@
 import random
 import ./accepting
+import ./helpers { table_of }
 import ./model
 import ./model_reviews
 import ./notation
 import ./reviews
 import ./shrinking
 
-fn smallest(text: Str) -> Table {
-  shrinking.shrink(notation.parse(text.replace(";", "\n"))).smallest
-}
+fn smallest(text: Str) -> Table { shrinking.shrink(table_of(text)).smallest }
 
 fn with_checksum(bytes: [u8]) -> List<u8> { concat([bytes, crc.crc32(0, bytes).le_bytes()]) }
 

@@ -1,4 +1,5 @@
 import random
+import ./helpers { ring, table_of }
 import ./model { Model }
 import ./model_reviews { AcceptLine, Listed, ModelReview }
 import ./notation
@@ -76,13 +77,11 @@ test "a review agrees with the model when pairs outnumber states" (seed: u32) {
 }
 
 // Gives `action` for a first byte of '!', and then counts bytes in a ring of states.
-fn ring(size: Int, action: Str) -> Table {
-  var text = "start top\nstate top\n'!' -> s0 {action}\nelse -> s0\n"
-  for state in 0..size { text.add("state s{state}\nelse -> s{(state + 1) % size}\n") }
-  notation.parse(text)
+fn ring_after(action: Str, size: Int) -> Table {
+  table_of("start top;state top;'!' -> s0 {action};else -> s0;" + ring(size, _ => ""))
 }
 
 test "a hundred million pairs that lead to no difference aren't visited" {
-  found = review(ring(10_007, "x"), ring(10_009, "y"), AcceptFile.empty())
+  found = review(ring_after("x", 10_007), ring_after("y", 10_009), AcceptFile.empty())
   expect found.differences.map(difference => found.input_for(difference)) == [['!']]
 }

@@ -1,11 +1,10 @@
+import ./helpers { table_of }
 import ./model
-import ./notation
 import ./pairs { Pairing }
 
-// Each semicolon stands for a new line.
 fn difference(left_text: Str, right_text: Str) -> List<u8>? {
-  left = notation.parse(left_text.replace(";", "\n"))
-  right = notation.parse(right_text.replace(";", "\n"))
+  left = table_of(left_text)
+  right = table_of(right_text)
   explore(Joint.new(Pairing.new(left, right))).difference
 }
 
@@ -59,8 +58,8 @@ test "the search agrees with one that visits every pair" {
 }
 
 fn text_difference_of(left_text: Str, right_text: Str, max_length: Size) -> List<u8>? {
-  left = notation.parse(left_text.replace(";", "\n"))
-  right = notation.parse(right_text.replace(";", "\n"))
+  left = table_of(left_text)
+  right = table_of(right_text)
   text_difference(Joint.new(Pairing.new(left, right)), max_length)
 }
 

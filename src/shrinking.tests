@@ -1,8 +1,8 @@
 import random
+import ./helpers { table_of }
 import ./model
-import ./notation
 
-fn shrunk(text: Str) -> Shrunk { shrink(notation.parse(text.replace(";", "\n"))) }
+fn shrunk(text: Str) -> Shrunk { shrink(table_of(text)) }
 
 test "states are merged or dropped, and then their bytes and actions are too" {
   result = shrunk(

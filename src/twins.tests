@@ -1,5 +1,6 @@
 import random
 import sim
+import ./helpers { ring, table_of }
 import ./model { Model }
 import ./notation
 import ./tables { Table }
@@ -31,15 +32,11 @@ test "twins are found between tables whose classes of bytes differ" (seed: u32) 
   }
 }
 
-// Returns a ring of states, which take turns with this many actions.
-fn ring(size: Int, class_count: Int, action_count: Int) -> Table {
-  var text = "start s0\n"
-  for state in 0..size {
-    text.add("state s{state}\nelse -> s{(state + 1) % size} a{state % action_count}\n")
-  }
-
-  for byte in 1..class_count { text.add("0x{byte.hex(2)} -> s0\n") }
-  notation.parse(text)
+// Returns a ring of states, which take turns with this many actions. The last makes the classes.
+fn table_with(size: Int, class_count: Int, action_count: Int) -> Table {
+  var text = "start s0;" + ring(size, state => "a{state % action_count}")
+  for byte in 1..class_count { text.add("0x{byte.hex(2)} -> s0;") }
+  table_of(text)
 }
 
 // This counts memory that's freed again too. slow/memory.sh measures the real peak.
@@ -49,14 +46,15 @@ fn bytes_to_find(left: Table, right: Table) -> Int {
 }
 
 test "a small table's many classes take no memory for each state of a large one" {
-  large = ring(2000, 1, 1)
-  expect bytes_to_find(large, ring(3, 256, 1)) < bytes_to_find(large, ring(3, 1, 1)) + 100_000
+  large = table_with(2000, 1, 1)
+  expect bytes_to_find(large, table_with(3, 256, 1))
+    < bytes_to_find(large, table_with(3, 1, 1)) + 100_000
 }
 
 test "memory grows only with each table's own states and steps" (seed: u32) {
   var rng = random.new(seed)
   rings = List.filled_by(2, _ => {
-    ring(1 << rng.below(10), 1 << rng.below(9), 1 << rng.below(10))
+    table_with(1 << rng.below(10), 1 << rng.below(9), 1 << rng.below(10))
   })
 
   allowance = rings.sum(one => 500 * one.state_count() + 30 * one.steps.size)

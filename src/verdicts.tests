@@ -1,3 +1,4 @@
+import ./helpers { ring, table_of }
 import ./model { Model }
 import ./notation
 
@@ -67,18 +68,13 @@ test "the input that's shown is the first of the shortest texts, or else the one
   expect seen.count((_, times) => times >= 30) == 4
 }
 
-// Counts bytes in a ring of states, and gives `action` at the end of an input that stops in the
-// last.
-fn ring(size: Int, action: Str) -> Table {
-  var text = "start s0\n"
-  for state in 0..size { text.add("state s{state}\nelse -> s{(state + 1) % size}\n") }
-  notation.parse("{text}{action}")
-}
+fn quiet_ring(size: Int) -> Text { "start s0;" + ring(size, _ => "") }
 
 test "a difference can take a long input" {
-  expect compare(ring(1000, "end last"), ring(7, "")) == :different("a".repeat(999).into_bytes())
+  expect compare(table_of(quiet_ring(1000) + "end last"), table_of(quiet_ring(7)))
+    == :different("a".repeat(999).into_bytes())
 }
 
 test "rings that reach a hundred million pairs of states are compared without visiting them" {
-  expect compare(ring(10_007, ""), ring(10_009, "")) == :equivalent
+  expect compare(table_of(quiet_ring(10_007)), table_of(quiet_ring(10_009))) == :equivalent
 }
