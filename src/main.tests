@@ -1,17 +1,18 @@
-// These tests run the real main on a simulated machine.
+// Runs the real main on a simulated machine. The tests here are about what the commands have in
+// common, and each command's own are in commands/.
 import server/scenarios {
   CommandResult, check_all_or_nothing, read_file, read_file_bytes, run_command, start_command,
   write_file,
 }
 
-const numbers: Str = embed "../examples/numbers.table"
+pub const numbers: Str = embed "../examples/numbers.table"
 const tuned: Str = embed "../examples/tuned.table"
 const overtuned: Str = embed "../examples/overtuned.table"
 const signed: Str = embed "../examples/signed.table"
 const signed_accept: Str = embed "../examples/signed.accept"
 
 // Runs a test's commands on a machine that starts with these files.
-fn with_tool(scene: fn()) {
+pub fn with_tool(scene: fn()) {
   files = [
     ("numbers", numbers),
     ("tuned", tuned),
@@ -22,13 +23,15 @@ fn with_tool(scene: fn()) {
   scenarios.run(main, autostart: false, files: files.map(x => (x.0, x.1.bytes)), scene)
 }
 
-fn prints(exit_code: Int, lines: [Str]) -> CommandResult {
+pub fn prints(exit_code: Int, lines: [Str]) -> CommandResult {
   CommandResult { exit_code, stdout: lines.join("\n") + "\n" }
 }
 
-fn refuses(message: Str) -> CommandResult {
+pub fn refuses(message: Str) -> CommandResult {
   CommandResult { exit_code: 2, stderr: "scantab: {message}\n" }
 }
+
+pub fn write_lines(name: Str, lines: [Str]) { write_file(name, lines.join("\n") + "\n") }
 
 test "compare exits with 0 for equivalent tables, and saves nothing" with scenarios {
   with_tool(() => {
@@ -107,94 +110,6 @@ test "--out may be the terminal that both streams go to" with scenarios {
     process = start_command("compare numbers overtuned --out /dev/stdout", has_terminal: true)
     expect process.wait_for_exit(1m) == 1
     expect process.terminal_output().starts_with("0e++different: ")
-  })
-}
-
-test "shrink prints a table that compare accepts" with scenarios {
-  with_tool(() => {
-    shrunk = run_command("shrink tuned")
-    expect shrunk.exit_code == 0 and shrunk.stdout.count("\nstate ") == 10
-    expect shrunk.stdout.contains("# No input reaches hex.")
-    expect shrunk.stdout.contains("state one_digit  # Also stands for two_digits integer.")
-    write_file("shrunk", shrunk.stdout)
-    expect run_command("compare numbers shrunk").exit_code == 0
-  })
-}
-
-test "pack saves a table that the other commands read" with scenarios {
-  with_tool(() => {
-    expect run_command("pack tuned --out packed") == CommandResult {
-      stderr: "packed 13 states into 10 (2 merged, 1 unreachable) and 8 byte classes, in 223 bytes\n",
-    }
-
-    expect run_command("compare packed numbers").exit_code == 0
-    expect run_command("compare packed overtuned").exit_code == 1
-    expect run_command("shrink packed").stdout.starts_with("start packed_0\n")
-    expect run_command("trace packed sample --actions")
-      == run_command("trace tuned sample --actions")
-  })
-}
-
-test "equivalent tables pack to the same bytes" with scenarios {
-  with_tool(() => {
-    expect run_command("pack numbers -o a").exit_code == 0
-    expect run_command("pack tuned -o b").exit_code == 0
-    expect read_file_bytes("a") == read_file_bytes("b")
-  })
-}
-
-test "a damaged packed table gets no verdict" with scenarios {
-  with_tool(() => {
-    expect run_command("pack numbers -o packed").exit_code == 0
-    bytes = read_file_bytes("packed") else panic("it was just saved")
-    write_file("packed", bytes[..100])
-    expect run_command("compare numbers packed")
-      == refuses("packed: can't read this packed table: its checksum doesn't match")
-  })
-}
-
-test "whatever fails, a packed file is the old one or the new one" with scenarios {
-  with_tool(() => {
-    expect run_command("pack overtuned -o packed").exit_code == 0
-    check_all_or_nothing("pack numbers -o packed", reads: ["shrink packed"])
-  })
-}
-
-test "trace feeds a file through in chunks" with scenarios {
-  with_tool(() => {
-    expect run_command("trace numbers sample --chunk 3") == prints(0, [
-      "# chunk 1 starts in between",
-      "0 '-' between -> minus begin",
-      "1 '1' minus -> integer",
-      "2 ' ' integer -> between emit_integer",
-      "# chunk 2 starts in between",
-      "3 '2' between -> integer begin",
-      "4 '.' integer -> point",
-      "5 end point error",
-    ])
-  })
-}
-
-test "trace reads standard input if there's no sample" with scenarios {
-  with_tool(() => {
-    expect run_command(each("trace numbers --actions", "trace numbers - --actions"), input: "1e5")
-      == prints(0, ["0 '1' begin", "3 end emit_float"])
-  })
-}
-
-test "a sample that takes many reads is traced once, in order" with scenarios {
-  with_tool(() => {
-    write_file("long", "{" ".repeat(99_998)}1 ".repeat(3))
-    expect run_command("trace numbers long --actions --chunk 250000") == prints(0, [
-      "# chunk 1",
-      "99998 '1' begin",
-      "99999 ' ' emit_integer",
-      "199998 '1' begin",
-      "199999 ' ' emit_integer",
-      "# chunk 2",
-      "299998 '1' begin",
-      "299999 ' ' emit_integer",
-    ])
   })
 }
 
@@ -441,8 +356,6 @@ test "--all saves the first input, and counts with commas" with scenarios {
     expect read_file("sample") == ""
   })
 }
-
-fn write_lines(name: Str, lines: [Str]) { write_file(name, lines.join("\n") + "\n") }
 
 test "--accept lists a difference's other bytes, and saves the first input that's left"
     with scenarios {
@@ -752,7 +665,7 @@ test "if no text shows a difference, the first of the shortest inputs does" with
   })
 }
 
-// This is rule 2 in NOTES.md.
+// A difference is always shown on a shortest input, even one that can't be typed.
 test "a longer text doesn't replace a shortest input" with scenarios {
   with_removal(lexer.replace("else -> top", "0x00 -> bad\nelse -> top"), "end error", () => {
     expect run_command("compare old.table new.table --out shown") == prints(1, [
@@ -762,59 +675,5 @@ test "a longer text doesn't replace a shortest input" with scenarios {
       "  new.table: state bad gives no action",
     ])
     expect read_file_bytes("shown") == [0]
-  })
-}
-
-// Packing swaps the places of s1 and s2, since '0' is a lower byte than 'a'.
-const generated = """
-  start s0
-  state s0
-    'a' -> s1
-    '0' -> s2
-    else -> s0
-  state s1
-    else -> s1
-    end emit
-  state s2
-    else -> s2
-  """
-
-// Adds two tables, as texts and packed, to the machine's files. The new one has lost s2's action.
-fn with_lost_action(scene: fn()) {
-  with_tool(() => {
-    write_lines("old.table", [generated, "  end emit"])
-    write_lines("new.table", [generated])
-    expect run_command("pack old.table --out old.packed").exit_code == 0
-    expect run_command("pack new.table --out new.packed").exit_code == 0
-    scene()
-  })
-}
-
-test "a line about a text's state doesn't accept a change to another once they're packed"
-    with scenarios {
-  with_lost_action(() => {
-    write_lines("meant", ["allow s1 s1 end -> emit -"])
-    expect run_command("compare old.table new.table --accept meant").exit_code == 1
-    expect run_command("compare old.packed new.packed --accept meant")
-      == refuses("meant:1: there's no state named s1 in the first table")
-  })
-}
-
-test "every command names a packed table's states by their positions" with scenarios {
-  with_lost_action(() => {
-    write_lines("numbered", ["allow packed_1 packed_2 end -> emit -"])
-    expect run_command("compare old.packed new.packed --accept numbered") == prints(1, [
-      `different: a shortest input that shows it is "0" (1 byte)`,
-      "at its end:",
-      "  old.packed: state packed_1 gives emit",
-      "  new.packed: state packed_1 gives no action",
-      "  allow packed_1 packed_1 end -> emit -",
-      "1 difference",
-      "unused: numbered:1",
-    ])
-    expect run_command("trace new.packed", input: "a")
-      == prints(0, ["0 'a' packed_0 -> packed_2", "1 end packed_2 emit"])
-    expect run_command("shrink new.packed").stdout
-      .ends_with("state packed_2\n  else -> packed_2\n  end emit\n")
   })
 }

@@ -1,0 +1,14 @@
+// Runs `shrink`.
+import server/scenarios { run_command, write_file }
+import ../main { with_tool }
+
+test "shrink prints a table that compare accepts" with scenarios {
+  with_tool(() => {
+    shrunk = run_command("shrink tuned")
+    expect shrunk.exit_code == 0 and shrunk.stdout.count("\nstate ") == 10
+    expect shrunk.stdout.contains("# No input reaches hex.")
+    expect shrunk.stdout.contains("state one_digit  # Also stands for two_digits integer.")
+    write_file("shrunk", shrunk.stdout)
+    expect run_command("compare numbers shrunk").exit_code == 0
+  })
+}
