@@ -8,12 +8,33 @@ pub const numbers: Str = embed "../examples/numbers.table"
 const tuned: Str = embed "../examples/tuned.table"
 const overtuned: Str = embed "../examples/overtuned.table"
 
+// No input reaches one of its states, and two others behave alike.
+pub const digits = """
+  set digit = '0'..'9'
+  start top
+  state spare
+    else -> top
+  state top
+    '0'..'4' -> low begin
+    '5'..'9' -> high begin
+    else -> top
+  state high
+    digit -> low
+    else -> top emit
+    end emit
+  state low
+    digit -> high
+    else -> top emit
+    end emit
+  """
+
 // Runs a test's commands on a machine that starts with these files.
 pub fn with_tool(scene: fn()) {
   files = [
     ("numbers", numbers),
     ("tuned", tuned),
     ("overtuned", overtuned),
+    ("digits", digits),
     ("gap", "start a\nstate a\n'a' -> a\n"),
     ("sample", "-1 2."),
   ]
@@ -71,6 +92,14 @@ test "every command refuses a bad table, and prints and saves nothing" with scen
   })
 }
 
+test "a clash with a named set is reported at its line" with scenarios {
+  with_tool(() => {
+    write_file("clash", "set d = '0'..'9'\nstart a\nstate a\nd -> a\n'7'..'A' -> a\nelse -> a\n")
+    expect run_command("compare digits clash")
+      == refuses("clash:5: the state already has a rule for '7'..'9'")
+  })
+}
+
 test "a gap is reported ahead of an earlier state that's never declared" with scenarios {
   with_tool(() => {
     write_file("bad.table", "start a\nstate a\n  else -> typo\nstate b\n  \"x\" -> a\n")
@@ -99,11 +128,11 @@ test "a comment can't hide a rule" with scenarios {
 
 test "a mistake shows only the first 80 bytes of a word or a name" with scenarios {
   with_tool(() => {
-    digits = "9" + "1234567890".repeat(8)[..79]
+    word = "9" + "1234567890".repeat(8)[..79]
     name = "n".repeat(80)
     expected = "1: expected `start`, `set` or `state`, but found"
     (contents, message) = each(
-      ("{digits}X\n", "{expected} \"{digits}\"..."),
+      ("{word}X\n", "{expected} \"{word}\"..."),
       ("\u{0}".repeat(1000), "{expected} \"{`\x00`.repeat(80)}\"..."),
       ("start s\nstate s\n  else -> {name}X\n", "3: there's no state named {name}..."),
     )

@@ -2,7 +2,7 @@
 import server/scenarios {
   check_all_or_nothing, read_file, read_file_bytes, run_command, start_command, write_file,
 }
-import ../main { numbers, prints, with_tool }
+import ../main { digits, numbers, prints, refuses, with_tool }
 
 const lexer = """
   start top
@@ -61,6 +61,23 @@ test "compare says when the difference is at the end" with scenarios {
       "  lax: state zero gives no action",
       "  numbers: state zero gives emit_integer",
     ])
+  })
+}
+
+test "the empty input can show a difference, but isn't saved over a table" with scenarios {
+  with_tool(() => {
+    idle = digits.replace("state high", "  end idle\nstate high")
+    write_file("idle", idle)
+    expect run_command("pack digits -o packed").exit_code == 0
+    expect run_command("compare packed idle") == prints(1, [
+      `different: a shortest input that shows it is "" (0 bytes)`,
+      "at its end:",
+      "  packed: state packed_0 gives no action",
+      "  idle: state top gives idle",
+    ])
+    expect run_command("compare digits idle --out ./idle")
+      == refuses("./idle: --out would overwrite a table that's being read")
+    expect read_file("idle") == idle
   })
 }
 

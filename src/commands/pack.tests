@@ -96,3 +96,24 @@ test "every command names a packed table's states by their positions" with scena
       .ends_with("state packed_2\n  else -> packed_2\n  end emit\n")
   })
 }
+
+test "a packed table reads back as its source's smallest form" with scenarios {
+  with_tool(() => {
+    expect run_command("pack digits -o packed") == CommandResult {
+      stderr: "packed 4 states into 2 (1 merged, 1 unreachable) and 2 byte classes, in 62 bytes\n",
+    }
+
+    expect run_command("shrink packed") == prints(0, [
+      "start packed_0",
+      "",
+      "state packed_0",
+      "  '0'..'9' -> packed_1 begin",
+      "  else -> packed_0",
+      "",
+      "state packed_1",
+      "  '0'..'9' -> packed_1",
+      "  else -> packed_0 emit",
+      "  end emit",
+    ])
+  })
+}

@@ -39,3 +39,34 @@ test "a sample that takes many reads is traced once, in order" with scenarios {
     ])
   })
 }
+
+test "trace spells out bytes that can't be printed" with scenarios {
+  with_tool(() => {
+    expect run_command("trace digits --chunk 2", input: "71\n\u{7f}0") == prints(0, [
+      "# chunk 1 starts in top",
+      "0 '7' top -> high begin",
+      "1 '1' high -> low",
+      "# chunk 2 starts in low",
+      `2 '\n' low -> top emit`,
+      "3 0x7f top -> top",
+      "# chunk 3 starts in top",
+      "4 '0' top -> low begin",
+      "5 end low emit",
+    ])
+  })
+}
+
+test "a second --actions is accepted" with scenarios {
+  with_tool(() => {
+    expect run_command("pack digits -o packed").exit_code == 0
+    expect run_command("trace packed --actions --chunk 3 --actions", input: "71\n\u{7f}0")
+      == prints(0, [
+        "# chunk 1",
+        "0 '7' begin",
+        `2 '\n' emit`,
+        "# chunk 2",
+        "4 '0' begin",
+        "5 end emit",
+      ])
+  })
+}
