@@ -2,6 +2,7 @@
 # Tries each command with each way of losing each stream. If it prints anything there, it ends with
 # 2, or with 141 for a closed pipe on standard output. If it doesn't, it ends as usual.
 set -u
+. "$(dirname "$0")/helpers.sh"
 
 printf 'start a\nstate a\nelse -> a\n' > quiet
 printf 'start a\nstate a\n0xff -> a high\nelse -> a\n' > loud
@@ -11,8 +12,6 @@ echo 'allow a a 0xff -> - high' > meant
 mkfifo named
 exec 3<> named 4> named 3<&-
 
-failures=0
-
 # lose STREAM TARGET CODE: runs $command with that stream's number redirected to the target.
 lose() {
   if [ -s "printed_$1" ]; then expected=$3; else expected=$usual; fi
@@ -21,11 +20,6 @@ lose() {
   code=$?
   [ "$code" = "$expected" ] || wrong "$command $1>$2: expected $expected, but got $code"
   cmp -s saved expected_saved || wrong "$command $1>$2: what was saved isn't whole"
-}
-
-wrong() {
-  echo "$1"
-  failures=$((failures + 1))
 }
 
 for command in --help -h help 'help pack' 'compare --help' 'shrink -h' 'pack --help' 'trace -h' \
@@ -49,4 +43,4 @@ do
   done
 done
 
-[ "$failures" = 0 ]
+finish

@@ -1,9 +1,9 @@
 #!/bin/sh
 # A pipe can be read only once, so a command refuses to take two of its inputs from the same one.
 set -u
+. "$(dirname "$0")/helpers.sh"
 
 printf 'start s\nstate s\n  else -> s\n' > table
-failures=0
 
 # run ARGS: runs a command, and keeps what it prints and its exit code.
 run() {
@@ -18,11 +18,6 @@ check() {
   for part in out err code; do
     cmp -s "$part" "expected_$part" || wrong "$1: wrong $part"
   done
-}
-
-wrong() {
-  echo "$1"
-  failures=$((failures + 1))
 }
 
 : > expected_out
@@ -113,4 +108,4 @@ echo 'accepted: every difference that was reached is meant' > expected_out
 check 'cat meant | run compare table changed --accept /dev/stdin'
 check 'fill named; cat meant | run compare named changed --accept /dev/stdin; wait'
 
-[ "$failures" = 0 ]
+finish

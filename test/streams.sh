@@ -3,6 +3,7 @@
 # still arrive whole somewhere else, or it's refused. This tries each command with each way of
 # sharing a stream.
 set -u
+. "$(dirname "$0")/helpers.sh"
 
 printf 'start a\nstate a\nelse -> a\n' > quiet
 printf 'start a\nstate a\n0xff -> a high\nelse -> a\n' > loud
@@ -18,7 +19,6 @@ run() {
   echo $? > code
 }
 
-failures=0
 for command in 'compare quiet loud' 'compare quiet quiet' 'compare --all quiet loud' \
   'compare --all quiet quiet' 'compare --accept=unused quiet loud' \
   'compare --accept=meant quiet loud' 'pack loud'
@@ -41,9 +41,7 @@ do
     rm -f saved words code
     eval "$way"
     for part in saved words code; do
-      cmp -s "$part" "expected_$part" && continue
-      echo "$command: $way: wrong $part"
-      failures=$((failures + 1))
+      cmp -s "$part" "expected_$part" || wrong "$command: $way: wrong $part"
     done
   done
 
@@ -62,20 +60,18 @@ do
     eval "$way"
     set -- $way
     echo "scantab: $2: --out can't be where both standard output and standard error go" \
-      | cmp -s - saved && [ "$(cat code)" = 2 ] && continue
-    echo "$command: $way: not refused"
-    failures=$((failures + 1))
+      | cmp -s - saved && [ "$(cat code)" = 2 ] || wrong "$command: $way: not refused"
   done
 
   run /dev/null > /dev/null 2>&1
-  cmp -s code expected_code || { echo "$command: /dev/null was refused"; exit 1; }
+  cmp -s code expected_code || wrong "$command: /dev/null was refused"
 
   # Nobody reads /dev/null, so words that were sent there aren't moved.
   case $command in
     pack*) run /dev/null 2> /dev/null > words ;;
     *) run /dev/null > /dev/null 2> words ;;
   esac
-  [ ! -s words ] || { echo "$command: words came back from /dev/null"; exit 1; }
+  [ ! -s words ] || wrong "$command: words came back from /dev/null"
 done
 
 # A mistake in a table or an accept file is reported ahead of that refusal.
@@ -83,7 +79,7 @@ echo nonsense > bad
 for command in 'pack bad' 'compare quiet bad' 'compare --all quiet bad' \
   'compare --accept=bad quiet loud'
 do
-  run /dev/stdout 2>&1 | grep -q '^scantab: bad:1: ' || { echo "$command: no mistake"; exit 1; }
+  run /dev/stdout 2>&1 | grep -q '^scantab: bad:1: ' || wrong "$command: no mistake"
 done
 
-[ "$failures" = 0 ]
+finish
