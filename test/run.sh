@@ -1,5 +1,6 @@
 #!/bin/sh
 # Tests the output and exit codes of the built program, $PROGRAM. It runs in an empty folder.
+# Lost output is in lost.sh, pipes as inputs in pipes.sh, and an --out that's a stream in streams.sh.
 set -e
 set -u
 
@@ -34,10 +35,6 @@ printf 'a"b' > sample
 expect_exit 0 "$PROGRAM" trace quotes sample --chunk 2
 expect_text out '3 end inside unclosed'
 
-# A table can come from a pipe.
-cat quotes | expect_exit 0 "$PROGRAM" trace /dev/stdin sample
-expect_text out '3 end inside unclosed'
-
 # The input that shows a difference can be saved, and traced through either form of a table.
 grep -v 'end unclosed' quotes > lax
 expect_exit 1 "$PROGRAM" compare quotes lax --out shown
@@ -59,40 +56,6 @@ for name in soft hard; do
   expect_text err 'would overwrite'
 done
 cmp lax original
-
-# Output that can't be written is trouble, whatever the verdict was.
-if [ -w /dev/full ]; then
-  expect_exit 2 sh -c '"$PROGRAM" compare quotes packed > /dev/full'
-  expect_exit 2 sh -c '"$PROGRAM" compare quotes lax > /dev/full'
-  expect_exit 2 sh -c '"$PROGRAM" compare quotes lax --out /dev/stdout 2> /dev/full'
-  expect_exit 2 sh -c '"$PROGRAM" compare --all quotes lax > /dev/full'
-  expect_exit 2 sh -c '"$PROGRAM" shrink quotes > /dev/full'
-  expect_exit 2 sh -c '"$PROGRAM" trace quotes sample > /dev/full'
-  expect_exit 2 sh -c '"$PROGRAM" pack quotes --out saved 2> /dev/full'
-  cmp saved packed
-  expect_exit 2 sh -c '"$PROGRAM" --help > /dev/full'
-  expect_exit 2 sh -c '"$PROGRAM" pack --help > /dev/full'
-fi
-
-# So is a file that can't be saved, and then there's no verdict.
-expect_exit 2 "$PROGRAM" compare quotes lax --out missing/shown
-[ ! -s out ]
-expect_exit 2 "$PROGRAM" pack quotes --out missing/packed
-
-# A packed table can go down a pipe, with nothing mixed in.
-"$PROGRAM" pack quotes --out /dev/stdout 2> err | cmp - packed
-expect_text err 'packed 2 states into 2'
-
-# So can the input that shows a difference, straight into a trace.
-"$PROGRAM" compare quotes lax --out /dev/stdout 2> err | "$PROGRAM" trace quotes > piped
-"$PROGRAM" trace quotes shown | cmp - piped
-expect_text err 'different: '
-
-# If both streams lead there, the messages would have nowhere else to go.
-for command in 'pack quotes' 'compare quotes lax'; do
-  expect_exit 2 sh -c '"$PROGRAM" $0 --out /dev/stdout 2>&1' "$command"
-  expect_text out '--out'
-done
 
 expect_exit 2 "$PROGRAM" trace missing sample
 expect_text err 'no such file or folder'

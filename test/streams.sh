@@ -74,7 +74,17 @@ do
   [ ! -s words ] || wrong "$command: words came back from /dev/null"
 done
 
-# A mistake in a table or an accept file is reported ahead of that refusal.
+# So a packed table can go down a pipe, with nothing mixed in.
+"$PROGRAM" pack loud --out packed 2> words
+"$PROGRAM" pack loud --out /dev/stdout 2> words | cmp -s - packed || wrong 'piped pack: wrong table'
+grep -qF 'packed 1 state into 1' words || wrong 'piped pack: no summary'
+
+# The input that shows a difference can too, straight into a trace.
+"$PROGRAM" compare quiet loud --out /dev/stdout 2> words | "$PROGRAM" trace loud > traced
+printf '0 0xff a -> a high\n1 end a\n' | cmp -s - traced || wrong 'piped input: wrong trace'
+grep -qF 'different: ' words || wrong 'piped input: no verdict'
+
+# A mistake in a table or an accept file is reported ahead of the refusal of --out.
 echo nonsense > bad
 for command in 'pack bad' 'compare quiet bad' 'compare --all quiet bad' \
   'compare --accept=bad quiet loud'
