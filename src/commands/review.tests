@@ -3,6 +3,7 @@ import server/scenarios { CommandResult, read_file, run_command, write_file }
 import ../main { prints, refuses, with_tool, write_lines }
 
 const signed: Str = embed "../../examples/signed.table"
+const mended: Str = embed "../../examples/mended.table"
 const signed_accept: Str = embed "../../examples/signed.accept"
 
 const old_table = """
@@ -259,8 +260,8 @@ test "the review in README.md finds the lost line, and then accepts the mended t
     expect run_command("compare numbers signed --accept meant").stdout
       .ends_with("  allow fraction fraction end -> emit_float -\n1 difference\n")
 
-    write_file("signed", signed.replace("state fraction\n", "state fraction\n  end emit_float\n"))
-    expect run_command("compare numbers signed --accept meant")
+    write_file("mended", mended)
+    expect run_command("compare numbers mended --accept meant")
       == prints(0, ["accepted: every difference that was reached is meant"])
   })
 }
